@@ -1,0 +1,3 @@
+// The state of the interface, and what the player can do to it.
+
+pub data App {}
