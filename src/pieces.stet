@@ -1,5 +1,5 @@
 // Toppings, the pieces that cuts leave, and what lies on each piece.
-import ./geometry { Cut, Point }
+import ./geometry { Cut, Point, middle, pancake_radius, topping_radius }
 
 pub table Kind | one: Str | several: Str {
   berry        | "berry"  | "berries"
@@ -7,7 +7,9 @@ pub table Kind | one: Str | several: Str {
   butter       | "butter" | "butter"
 }
 
+// A topping lies wholly on the pancake, so a cut's line can only meet it between the two notches.
 pub data Topping { kind: Kind, center: Point }
+  where center.squared_distance(middle) <= (pancake_radius - topping_radius).pow(2)
 
 pub const max_cuts = 4
 

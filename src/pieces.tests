@@ -25,7 +25,7 @@ test "four cuts that all cross make eleven pieces" {
   for x in -676..676 by 4 {
     for y in -676..676 by 4 {
       point = Point { x, y }
-      if point.squared_distance(geometry.middle) < 676 * 676 { found.add(piece_at(cuts, point)) }
+      if point.squared_distance(middle) < 676 * 676 { found.add(piece_at(cuts, point)) }
     }
   }
 
