@@ -1,0 +1,67 @@
+// A puzzle as it's being played.
+import ./geometry { Cut }
+import ./pieces { Tally, Topping, tally_pieces }
+import ./puzzle { Puzzle, are_clean }
+import ./serving { Plate, is_fair, serve, served }
+
+pub type Game { pub readonly puzzle: Puzzle, pub readonly cuts: List<Cut> = [] }
+  claim @cuts.size <= @puzzle.hidden_cuts.size
+  claim are_clean(@cuts, @puzzle.toppings)
+
+pub fn Game.new(take puzzle: Puzzle) -> Game { Game { puzzle } }
+
+// The player has as many cuts as the pancake was made from.
+pub fn Game.cuts_allowed(self) -> Size { @puzzle.hidden_cuts.size }
+
+pub fn Game.topping_in_the_way(self, cut: Cut) -> Topping? {
+  @puzzle.toppings.first_where(topping => cut.touches(topping.center))
+}
+
+pub type Refusal = through(Topping) | already_laid | no_cuts_left
+
+pub fn Game.lay(edit self, cut: Cut) {
+  claim succeeds
+    == ((old @cuts).size < @puzzle.hidden_cuts.size
+      and not (old @cuts).has(cut)
+      and every topping in @puzzle.toppings { not cut.touches(topping.center) })
+  claim @cuts == if succeeds { old @cuts + [cut] } else { old @cuts }
+  claim @puzzle == old @puzzle
+
+  if @cuts.has(cut) { fail Refusal.already_laid }
+  if @topping_in_the_way(cut) is some(topping) { fail Refusal.through(topping) }
+  if @cuts.size == @cuts_allowed() { fail Refusal.no_cuts_left }
+  @cuts.push(cut)
+}
+
+// Takes back a cut, if it has been laid.
+pub fn Game.lift(edit self, cut: Cut) {
+  claim every other: Cut {
+    @cuts.has(other) == (other != cut and (old @cuts).has(other))
+  }
+
+  claim @puzzle == old @puzzle
+
+  if @cuts.find(cut) is some(index) { @cuts.remove(index) }
+}
+
+// What lies on each piece, and which piece each guest has.
+pub data Service { tallies: List<Tally>, plates: List<Plate> }
+
+pub fn Game.service(self) -> Service {
+  claim result.tallies == tally_pieces(@puzzle.toppings, @cuts)
+  claim is_fair(@puzzle.orders, result.tallies, result.plates)
+  claim every other: List<Plate> {
+    if is_fair(@puzzle.orders, result.tallies, other) { served(other) <= served(result.plates) }
+  }
+
+  tallies = tally_pieces(@puzzle.toppings, @cuts)
+  plates = serve(@puzzle.orders, tallies)
+  Service { tallies, plates }
+}
+
+pub fn Game.is_won(self) -> Bool {
+  claim result == (served(@service().plates) == @puzzle.orders.size)
+  claim if @cuts == @puzzle.hidden_cuts { result }
+
+  puzzle.serves_everyone(@cuts, @puzzle.toppings, @puzzle.orders)
+}

@@ -1,0 +1,40 @@
+import ./samples { across, messy, sample_puzzle, upright }
+
+test "guests are served as the cuts are laid" {
+  var game = Game.new(sample_puzzle())
+  expect game.service().plates == [none, none, none]
+  game.lay(upright)
+  expect game.service().plates == [0, none, none] and not game.is_won()
+  game.lay(across)
+  expect game.service().plates == [1, 2, 3] and game.is_won()
+}
+
+test "cuts other than the hidden ones can win" {
+  var game = Game.new(sample_puzzle())
+  game.lay(Cut.between(15, 8))
+  game.lay(Cut.between(5, 12))
+  expect game.is_won()
+}
+
+test "a cut through a topping is refused, and names it" {
+  var game = Game.new(sample_puzzle())
+  expect game.lay(messy) fails :through(Topping { kind: :berry, .. })
+  expect game.cuts == []
+}
+
+test "a cut can't be laid twice, or once they've all been used" {
+  var game = Game.new(sample_puzzle())
+  game.lay(upright)
+  expect game.lay(upright) fails :already_laid
+  game.lay(Cut.between(0, 1))
+  expect game.lay(across) fails :no_cuts_left
+}
+
+test "a cut that's lifted can be used elsewhere" {
+  var game = Game.new(sample_puzzle())
+  game.lay(Cut.between(0, 1))
+  game.lay(upright)
+  game.lift(Cut.between(0, 1))
+  game.lay(across)
+  expect game.cuts == [upright, across] and game.is_won()
+}
