@@ -7,10 +7,19 @@ import screen_io { ScreenIo }
 import terminal
 import extra/term_ui as ui
 import ./app { App }
+import ./kitchen { Level }
 import ./view
 
 // Cut a pancake so that every guest gets the toppings they ordered.
-data Options is cli.Cli {}
+data Options {
+  seed: Int?,        // which pancakes to make, if not new ones
+  level: Level = 1,  // the level to start at
+}
+
+Options is cli.Cli { seed as "--seed N", level as "--level N" }
+
+// A fresh seed is short enough to write down.
+const fresh_seeds = 1_000_000
 
 // How long the program has to finish after a signal such as SIGTERM.
 const time_to_stop = 5s
@@ -29,8 +38,8 @@ fn run_on_screen(edit app: App) -> ui.Ending {
 }
 
 fn main() -> u8 {
-  _ = cli.read<Options>("pancake") catch e { return cli.report(e) }
-  var app = App {}
+  options = cli.read<Options>("pancake") catch e { return cli.report(e) }
+  var app = App.new(options.seed else Random.below(fresh_seeds), options.level)
   ending = run_on_screen(edit app) catch e {
     return io.report(1, "pancake: can't use the terminal: {e}")
   }

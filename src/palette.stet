@@ -1,0 +1,45 @@
+// The game's colors and symbols. The colors are all among the 256 that most terminals have, so
+// those that differ here differ on the screen too.
+import extra/tui { Color, Style }
+import ./pieces { Kind, Piece }
+
+pub const crust_color = Color.numbered(130)
+pub const cut_color = Color.numbered(236)
+pub const notch_color = Color.numbered(231)
+
+// These are all pale, so that toppings stand out. An uncut pancake is piece 0.
+pub table piece_color(piece: Piece) -> Color {
+  0  => :numbered(222)
+  1  => :numbered(217)
+  2  => :numbered(151)
+  3  => :numbered(153)
+  4  => :numbered(183)
+  5  => :numbered(230)
+  6  => :numbered(116)
+  7  => :numbered(215)
+  8  => :numbered(192)
+  9  => :numbered(147)
+  10 => :numbered(225)
+  11 => :numbered(114)
+  12 => :numbered(209)
+  13 => :numbered(211)
+  14 => :numbered(180)
+  15 => :numbered(159)
+}
+
+claim every a: Piece {
+  every b: Piece { a == b or piece_color(a) != piece_color(b) }
+}
+
+pub table topping_symbol(kind: Kind) -> Str {
+  :berry  => "●"
+  :nut    => "▲"
+  :butter => "■"
+}
+
+// The background is the topping's own color, and its symbol is drawn on that.
+pub table topping_style(kind: Kind) -> Style {
+  :berry  => Style { color: :numbered(141), background: :numbered(54) }
+  :nut    => Style { color: :numbered(223), background: :numbered(94) }
+  :butter => Style { color: :numbered(166), background: :numbered(226) }
+}

@@ -1,0 +1,47 @@
+import ./samples { across, sample_puzzle, upright }
+
+fn drawn(game: Game, zoom: Zoom) -> Frame {
+  var frame = Frame.new((zoom.columns(), zoom.rows()))
+  draw(edit frame, game, zoom)
+  frame
+}
+
+fn solved(seed: Int) -> Game {
+  var game = Game.new(kitchen.cook(seed, 7))
+  for cut in copy game.puzzle.hidden_cuts { game.lay(cut) }
+  game
+}
+
+test "every notch and topping is drawn once" {
+  game = solved(each(0..5))
+  text = drawn(game, each(Zoom.all)).text()
+  expect "ABCDEFGHIJKLMNOP".chars.all(letter => text.count("{letter}") == 1)
+  for kind in pieces.Kind.all {
+    expect text.count(topping_symbol(kind)) == game.puzzle.toppings.count(t => t.kind == kind)
+  }
+}
+
+test "a topping's cell is centered on it, so it's drawn on its own side of every cut" {
+  zoom = each(Zoom.all)
+  for topping in solved(each(0..5)).puzzle.toppings {
+    (column, row) = zoom.cell_at(topping.center.x, topping.center.y)
+    expect zoom.cell_center(column, row) == topping.center
+  }
+}
+
+test "each piece is painted in its own color" {
+  var game = Game.new(sample_puzzle())
+  game.lay(upright)
+  game.lay(across)
+  runs = drawn(game, each(Zoom.all)).runs().flat_map(row => row)
+  for piece in 0..pieces.piece_count {
+    expect runs.any(run => run.style.background == piece_color(piece)) == (piece < 4)
+  }
+}
+
+test "a cut shows without color" {
+  var game = Game.new(sample_puzzle())
+  game.lay(upright)
+  lines = drawn(game, :small).text().lines().map(line => line.char_list())
+  expect lines[2..19].all(line => line[22] == '█')
+}
