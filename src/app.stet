@@ -1,9 +1,54 @@
 // The state of the interface, and what the player can do to it.
-import ./game { Game }
+import ./game { Game, Refusal }
+import ./geometry { Cut, Notch }
 import ./kitchen { Level, cook }
+import ./knife { Knife }
 
-pub data App { seed: Int, level: Level, game: Game }
+// What came of the last key, if that needs saying.
+pub type Notice = refused(Cut, Refusal) | lifted(Cut)
+
+pub data App {
+  seed: Int,
+  level: Level,
+  game: Game,
+  knife: Knife = Knife {},
+  notice: Notice? = none,
+}
 
 pub fn App.new(seed: Int, level: Level) -> App {
   App { seed, level, game: Game.new(cook(seed, level)) }
+}
+
+pub fn App.turn_knife(edit self, steps: Int) {
+  @notice = none
+  @knife.turn(steps)
+}
+
+pub fn App.cancel(edit self) {
+  @notice = none
+  @knife.cancel()
+}
+
+// The second notch of a pair lays that cut, or lifts it if it's already there.
+pub fn App.pick(edit self, notch: Notch) {
+  @notice = none
+  cut = @knife.pick(notch) else return
+  if @game.cuts.has(cut) { return @lift(cut) }
+
+  @game.lay(cut) catch refusal {
+    @notice = :refused(cut, refusal)
+    @knife.refused = cut
+  }
+}
+
+// Takes back a cut that's half picked, or else the last one that was laid.
+pub fn App.undo(edit self) {
+  was_aiming = @knife.start is not none
+  @cancel()
+  if not was_aiming and @game.cuts.last() is some(cut) { @lift(cut) }
+}
+
+fn App.lift(edit self, cut: Cut) {
+  @game.lift(cut)
+  @notice = :lifted(cut)
 }

@@ -5,7 +5,8 @@ import ./geometry {
   Cut, Notch, Point, middle, notch_count, notch_point, pancake_radius, topping_radius,
 }
 import ./kitchen { grid_width }
-import ./palette { crust_color, cut_color, notch_color, piece_color, topping_style, topping_symbol }
+import ./knife { Knife, notch_letter }
+import ./palette
 import ./pieces { Topping, piece_at }
 
 // `pixel` is a pixel's width in the pancake's units. It divides the toppings' grid, so that each
@@ -42,58 +43,77 @@ fn nearest_step(length: Int, step: Int) -> Int {
   length.sign() * ((length.abs() + step / 2) / step)
 }
 
-pub fn notch_letter(notch: Notch) -> Char { Char(u8('A' + notch)) }
-
 // Ink is drawn as a character and paper as the background, so the rim and the cuts still show on a
 // terminal without color.
 type Pixel = ink(Color) | paper(Color)
 
-pub fn draw(edit frame: Frame, game: Game, zoom: Zoom) {
+type Scene { game: read Game, knife: Knife, zoom: Zoom }
+
+pub fn draw(edit frame: Frame, game: Game, knife: Knife, zoom: Zoom) {
+  scene = Scene { game, knife, zoom }
   for row in 0..zoom.rows() {
     for column in 0..zoom.columns() {
-      (upper, lower) = zoom.pixels_in(game, column, row)
+      (upper, lower) = scene.pixels_in(column, row)
       (block, style) = join_pixels(upper, lower)
       frame.put(column, row, block, style)
     }
   }
 
-  for topping in game.puzzle.toppings { draw_topping(edit frame, game, zoom, topping) }
-  for notch in 0..notch_count { draw_letter(edit frame, zoom, notch, Style { bold: true }) }
+  for topping in game.puzzle.toppings { scene.draw_topping(edit frame, topping) }
+  for notch in 0..notch_count { scene.draw_letter(edit frame, notch) }
 }
 
-fn Zoom.pixels_in(self, game: Game, column: Int, row: Int) -> (Pixel, Pixel) {
-  center = @cell_center(column, row)
-  upper = Point { ..center, y: center.y - @pixel / 2 }
-  lower = Point { ..center, y: center.y + @pixel / 2 }
-  (pixel_at(game, self, upper), pixel_at(game, self, lower))
+fn Scene.pixels_in(self, column: Int, row: Int) -> (Pixel, Pixel) {
+  center = @zoom.cell_center(column, row)
+  upper = Point { ..center, y: center.y - @zoom.pixel / 2 }
+  lower = Point { ..center, y: center.y + @zoom.pixel / 2 }
+  (@pixel_at(upper), @pixel_at(lower))
 }
 
-fn pixel_at(game: Game, zoom: Zoom, point: Point) -> Pixel {
+fn Scene.pixel_at(self, point: Point) -> Pixel {
   if not is_within(point, middle, pancake_radius) { return :paper(:usual) }
-  for topping in game.puzzle.toppings {
+  for topping in @game.puzzle.toppings {
     if is_within(point, topping.center, topping_radius) {
-      return :paper(topping_style(topping.kind).background)
+      return :paper(@topping_style(topping).background)
     }
   }
 
-  if game.cuts.any(cut => is_on_line(cut, zoom, point)) { return :ink(cut_color) }
-  if not is_within(point, middle, pancake_radius - grid_width) {
-    is_notch = any notch in 0..notch_count { is_within(point, notch_point(notch), grid_width) }
-    return :ink(if is_notch { notch_color } else { crust_color })
+  if @knife.aim() is some(aim) and is_on_dashes(aim, @zoom, point) {
+    is_clear = @game.topping_in_the_way(aim) is none
+    return :ink(if is_clear { palette.aim_color } else { palette.blocked_color })
   }
 
-  :paper(piece_color(piece_at(game.cuts, point)))
+  if @game.cuts.any(cut => is_on_line(cut, @zoom, point)) { return :ink(palette.cut_color) }
+  if not is_within(point, middle, pancake_radius - grid_width) {
+    is_notch = any notch in 0..notch_count { is_within(point, notch_point(notch), grid_width) }
+    return :ink(if is_notch { palette.notch_color } else { palette.crust_color })
+  }
+
+  :paper(palette.piece_color(piece_at(@game.cuts, point)))
 }
 
 fn is_within(point: Point, center: Point, radius: Int) -> Bool {
   point.squared_distance(center) <= radius * radius
 }
 
+// Returns how far the cut reaches across and down.
+fn extent(cut: Cut) -> (Int, Int) {
+  (start, end) = (notch_point(cut.from), notch_point(cut.to))
+  ((end.x - start.x).abs(), (end.y - start.y).abs())
+}
+
 // A line takes the nearest pixel in each row if it's steep, and in each column if it isn't.
 fn is_on_line(cut: Cut, zoom: Zoom, point: Point) -> Bool {
-  (start, end) = (notch_point(cut.from), notch_point(cut.to))
-  reach = zoom.pixel / 2 * max((end.x - start.x).abs(), (end.y - start.y).abs())
+  (width, height) = extent(cut)
+  reach = zoom.pixel / 2 * max(width, height)
   -reach < cut.offset(point) <= reach
+}
+
+// A dashed line leaves out every third pixel.
+fn is_on_dashes(cut: Cut, zoom: Zoom, point: Point) -> Bool {
+  (width, height) = extent(cut)
+  along = if width > height { point.x } else { point.y }
+  is_on_line(cut, zoom, point) and along.floor_div(zoom.pixel).floor_mod(3) != 0
 }
 
 fn join_pixels(upper: Pixel, lower: Pixel) -> (Str, Style) {
@@ -105,24 +125,41 @@ fn join_pixels(upper: Pixel, lower: Pixel) -> (Str, Style) {
   }
 }
 
-fn draw_topping(edit frame: Frame, game: Game, zoom: Zoom, topping: Topping) {
-  (column, row) = zoom.cell_at(topping.center.x, topping.center.y)
-  style = topping_style(topping.kind)
-  frame.put(column, row, topping_symbol(topping.kind), style)
-  if zoom is not :small { return }
+fn Scene.topping_style(self, topping: Topping) -> Style {
+  if @knife.aim() is some(aim) and aim.touches(topping.center) {
+    Style { color: palette.notch_color, background: palette.blocked_color }
+  } else {
+    palette.topping_style(topping.kind)
+  }
+}
+
+fn Scene.draw_topping(self, edit frame: Frame, topping: Topping) {
+  (column, row) = @zoom.cell_at(topping.center.x, topping.center.y)
+  style = @topping_style(topping)
+  frame.put(column, row, palette.topping_symbol(topping.kind), style)
+  if @zoom is not :small { return }
 
   // At this size a topping is two pixels wide, so it takes half of the cell on each side.
   for (side, half) in [(-1, "▐"), (1, "▌")] {
-    if zoom.pixels_in(game, column + side, row) is (:paper(upper), :paper(lower))
-        and upper == lower {
+    if @pixels_in(column + side, row) is (:paper(upper), :paper(lower)) and upper == lower {
       frame.put(column + side, row, half, Style { color: style.background, background: upper })
     }
   }
 }
 
-fn draw_letter(edit frame: Frame, zoom: Zoom, notch: Notch, style: Style) {
+fn Scene.draw_letter(self, edit frame: Frame, notch: Notch) {
   point = notch_point(notch)
-  radius = zoom.letter_radius()
-  (column, row) = zoom.cell_at(point.x * radius / pancake_radius, point.y * radius / pancake_radius)
+  radius = @zoom.letter_radius()
+  (column, row) =
+    @zoom.cell_at(point.x * radius / pancake_radius, point.y * radius / pancake_radius)
+  style = Style { ..@letter_style(notch), reverse: notch == @knife.at }
   frame.put(column, row, "{notch_letter(notch)}", style)
+}
+
+// Once a cut has its first end, the letters show where it could go.
+fn Scene.letter_style(self, notch: Notch) -> Style {
+  start = @knife.start else return Style { bold: true }
+  if notch == start { return Style { color: :cyan, bold: true, underline: true } }
+  is_clear = @game.topping_in_the_way(Cut.between(start, notch)) is none
+  if is_clear { Style { color: :green, bold: true } } else { Style { dim: true } }
 }

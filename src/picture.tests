@@ -2,7 +2,7 @@ import ./samples { across, sample_puzzle, upright }
 
 fn drawn(game: Game, zoom: Zoom) -> Frame {
   var frame = Frame.new((zoom.columns(), zoom.rows()))
-  draw(edit frame, game, zoom)
+  draw(edit frame, game, Knife {}, zoom)
   frame
 }
 
@@ -17,7 +17,8 @@ test "every notch and topping is drawn once" {
   text = drawn(game, each(Zoom.all)).text()
   expect "ABCDEFGHIJKLMNOP".chars.all(letter => text.count("{letter}") == 1)
   for kind in pieces.Kind.all {
-    expect text.count(topping_symbol(kind)) == game.puzzle.toppings.count(t => t.kind == kind)
+    expect text.count(palette.topping_symbol(kind))
+      == game.puzzle.toppings.count(t => t.kind == kind)
   }
 }
 
@@ -35,7 +36,7 @@ test "each piece is painted in its own color" {
   game.lay(across)
   runs = drawn(game, each(Zoom.all)).runs().flat_map(row => row)
   for piece in 0..pieces.piece_count {
-    expect runs.any(run => run.style.background == piece_color(piece)) == (piece < 4)
+    expect runs.any(run => run.style.background == palette.piece_color(piece)) == (piece < 4)
   }
 }
 
@@ -44,4 +45,14 @@ test "a cut shows without color" {
   game.lay(upright)
   lines = drawn(game, :small).text().lines().map(line => line.char_list())
   expect lines[2..19].all(line => line[22] == '█')
+}
+
+test "aiming marks the toppings in the way, and the notches that are clear" {
+  var frame = Frame.new((Zoom.small.columns(), Zoom.small.rows()))
+  draw(edit frame, Game.new(sample_puzzle()), Knife { start: 2, at: 10 }, :small)
+  runs = frame.runs().flat_map(row => row)
+  expect runs.filter(run => run.style.background == palette.blocked_color).map(run => run.text)
+    == ["●", "●"]
+  expect runs.any(run => run.text == "K" and run.style.dim and run.style.reverse)
+  expect runs.any(run => run.text == "A" and run.style.color == :green)
 }

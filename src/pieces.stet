@@ -1,10 +1,10 @@
 // Toppings, the pieces that cuts leave, and what lies on each piece.
 import ./geometry { Cut, Point, middle, pancake_radius, topping_radius }
 
-pub table Kind | one: Str | several: Str {
-  berry        | "berry"  | "berries"
-  nut          | "nut"    | "nuts"
-  butter       | "butter" | "butter"
+pub table Kind | one: Str | several: Str | named: Str {
+  berry        | "berry"  | "berries"    | "a berry"
+  nut          | "nut"    | "nuts"       | "a nut"
+  butter       | "butter" | "butter"     | "a pat of butter"
 }
 
 // A topping lies wholly on the pancake, so a cut's line can only meet it between the two notches.

@@ -1,0 +1,60 @@
+// A Session runs the view with no terminal.
+import ./game { Game }
+import ./samples { across, sample_puzzle, upright }
+
+const left = "\x1b[D"
+const right = "\x1b[C"
+
+fn sample_app() -> App { App { seed: 0, level: 2, game: Game.new(sample_puzzle()) } }
+
+// Returns the text on the screen after these keys are typed.
+fn type_keys(edit app: App, keys: Str, size: (Int, Int) = (80, 24)) -> Text {
+  var session = ui.Session.new(size)
+  session.send_keys(keys, uses_alt: false)
+  session.render((edit provider) => with ui.View = edit provider { show(edit app) }).text()
+}
+
+fn screen_after(keys: Str) -> Text {
+  var app = sample_app()
+  type_keys(edit app, keys)
+}
+
+fn cuts_after(keys: Str) -> List<geometry.Cut> {
+  var app = sample_app()
+  _ = type_keys(edit app, keys)
+  app.game.cuts
+}
+
+test "two letters lay a cut, in either order and either case" {
+  expect cuts_after(each("ai", "ia", "AI")) == [upright]
+}
+
+test "the arrows go around the rim, and Space or Enter picks" {
+  expect cuts_after("{left.repeat(4)} {right.repeat(8)}\r") == [across]
+}
+
+test "a half-picked cut can be canceled without losing the last one" {
+  expect screen_after("aib").contains("From B to where?")
+  expect cuts_after("aib{each("b", "\x1b", "u")}em") == [upright, across]
+}
+
+test "a cut through a topping is refused, until the next key" {
+  expect cuts_after("ck") == [] and screen_after("ck").contains("C-K would go through a berry.")
+  expect cuts_after("ckai") == [upright] and not screen_after("cka").contains("would go through")
+}
+
+test "a cut too many is refused" {
+  expect cuts_after("aiabem").size == 2 and screen_after("aiabem").contains("No cuts left.")
+  expect screen_after("aiab").contains("Someone is still hungry.")
+}
+
+test "undo lifts the last cut, and picking a cut again lifts that one" {
+  expect cuts_after("aiem{each("u", "\x7f")}") == [upright]
+  expect cuts_after("aiuu") == []
+  expect cuts_after("aiemia") == [across] and screen_after("aiemia").contains("Lifted A-I.")
+}
+
+test "serving everyone wins" {
+  expect screen_after("aiem").contains("Everyone is served!")
+  expect not screen_after("ai").contains("Everyone is served!")
+}
