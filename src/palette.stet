@@ -45,3 +45,15 @@ pub table topping_style(kind: Kind) -> Style {
   :nut    => Style { color: :numbered(223), background: :numbered(94) }
   :butter => Style { color: :numbered(166), background: :numbered(226) }
 }
+
+// These are for words, and can be read on a dark terminal or a light one.
+pub table topping_text_style(kind: Kind) -> Style {
+  :berry  => Style { color: :numbered(135) }
+  :nut    => Style { color: :numbered(173) }
+  :butter => Style { color: :numbered(178) }
+}
+
+// A guest's number has the same look on their piece as in the list of orders.
+pub fn label_style(piece: Piece) -> Style {
+  Style { color: :numbered(16), background: piece_color(piece), bold: true }
+}

@@ -7,7 +7,7 @@ import ./geometry {
 import ./kitchen { grid_width }
 import ./knife { Knife, notch_letter }
 import ./palette
-import ./pieces { Topping, piece_at }
+import ./pieces { Piece, Topping, piece_at }
 
 // `pixel` is a pixel's width in the pancake's units. It divides the toppings' grid, so that each
 // topping is centered on a cell.
@@ -61,6 +61,9 @@ pub fn draw(edit frame: Frame, game: Game, knife: Knife, zoom: Zoom) {
 
   for topping in game.puzzle.toppings { scene.draw_topping(edit frame, topping) }
   for notch in 0..notch_count { scene.draw_letter(edit frame, notch) }
+  for guest, plate in game.service().plates {
+    if plate is some(piece) { scene.draw_guest(edit frame, guest, Piece(piece)) }
+  }
 }
 
 fn Scene.pixels_in(self, column: Int, row: Int) -> (Pixel, Pixel) {
@@ -145,6 +148,40 @@ fn Scene.draw_topping(self, edit frame: Frame, topping: Topping) {
       frame.put(column + side, row, half, Style { color: style.background, background: upper })
     }
   }
+}
+
+// Writes the guest's number near the middle of their piece, unless the piece is too small for it.
+fn Scene.draw_guest(self, edit frame: Frame, guest: Size, piece: Piece) {
+  cells = @free_cells(piece)
+  if cells.is_empty() { return }
+  mean = Point {
+    x: cells.sum(cell => cell.x) / cells.size,
+    y: cells.sum(cell => cell.y) / cells.size,
+  }
+
+  nearest = cells.min_by(cell => cell.squared_distance(mean)) else panic("there's a cell")
+  (column, row) = @zoom.cell_at(nearest.x, nearest.y)
+  frame.put(column, row, "{guest + 1}", palette.label_style(piece))
+}
+
+// Returns the centers of the piece's cells that are clear of the crust, the cuts and the toppings.
+fn Scene.free_cells(self, piece: Piece) -> List<Point> {
+  var cells = List<Point>()
+  for row in 0..@zoom.rows() {
+    for column in 0..@zoom.columns() {
+      cell = @zoom.cell_center(column, row)
+      if piece_at(@game.cuts, cell) == piece
+          and is_within(cell, middle, pancake_radius - 2 * grid_width)
+          and not @game.cuts.any(cut => cut.touches(cell))
+          and not @game.puzzle.toppings.any(
+            topping => is_within(cell, topping.center, grid_width + @zoom.pixel / 2)
+          ) {
+        cells.push(cell)
+      }
+    }
+  }
+
+  cells
 }
 
 fn Scene.draw_letter(self, edit frame: Frame, notch: Notch) {

@@ -1,25 +1,53 @@
 // What the screen shows, and what each key does.
 import extra/term_ui as ui
-import extra/tui { Style }
+import extra/tui { Run, Style }
 import ./app { App, Notice }
 import ./geometry { notch_count }
 import ./knife { cut_name, notch_letter }
+import ./order_list
 import ./picture { Zoom }
 
 const warning = Style { color: :red, bold: true }
 
+// The title, the status and the keys take a row each.
+const rows_of_text = 3
+
 // This runs again after every key, so the state changes only inside a handler.
 pub fn show(edit app: App) {
-  ui.label(" Fair Cuts of Pancake", style: Style { bold: true })
-  ui.canvas((edit frame) => {
-    zoom = Zoom.largest_within(frame.columns, frame.rows) else Zoom.small
-    picture.draw(edit frame, app.game, app.knife, zoom)
+  if is_letter_pressed('Q') { ui.quit() }
+  ui.with_size((columns, rows) => {
+    zoom = Zoom.largest_within(columns - order_list.width - 1, rows - rows_of_text)
+      else return ui.text(
+        "The pancake needs a terminal of 80 by 24. Make this one larger, or press Q to quit."
+      )
+
+    width = zoom.columns() + 1 + order_list.width
+    height = zoom.rows() + rows_of_text
+    ui.column(padding: ((columns - width) / 2, (rows - height) / 2), () => show_table(app, zoom))
+    handle_keys(edit app)
+  })
+}
+
+fn show_table(app: App, zoom: Zoom) {
+  ui.styled_text(
+    [
+      Run { text: " Fair Cuts of Pancake", style: Style { bold: true } },
+      Run { text: "   level {app.level}", style: Style { dim: true } },
+    ],
+    wraps: false,
+  )
+
+  ui.row(height: :fixed(zoom.rows()), gap: 1, () => {
+    ui.canvas(
+      width: :fixed(zoom.columns()),
+      (edit frame) => picture.draw(edit frame, app.game, app.knife, zoom),
+    )
+    order_list.show(app.game, app.level, zoom.rows())
   })
 
   (message, style) = status(app)
   ui.label(" {message}", style: style)
   ui.label(" A-P notch  ←→ Space aim  U undo  Q quit", style: Style { dim: true })
-  handle_keys(edit app)
 }
 
 fn handle_keys(edit app: App) {
@@ -32,7 +60,6 @@ fn handle_keys(edit app: App) {
   if ui.is_pressed(:char(' ')) or ui.is_pressed(:enter) { app.pick(app.knife.at) }
   if ui.is_pressed(:escape) { app.cancel() }
   if is_letter_pressed('U') or ui.is_pressed(:backspace) { app.undo() }
-  if is_letter_pressed('Q') { ui.quit() }
 }
 
 fn is_letter_pressed(capital: Char) -> Bool {

@@ -58,3 +58,36 @@ test "serving everyone wins" {
   expect screen_after("aiem").contains("Everyone is served!")
   expect not screen_after("ai").contains("Everyone is served!")
 }
+
+test "the list shows each order, and what a served guest has" {
+  screen = screen_after("ai")
+  expect screen.contains("1 of 3 guests served") and screen.contains("Cuts  A-I  ?-?")
+  expect screen.contains("1+ berries, no nuts, no butter")
+    and screen.contains("no berries, 1 butter")
+  expect screen.count("✓ ●▲") == 1 and screen.count("is waiting") == 2
+}
+
+test "a guest is told when the only piece for them has gone to someone else" {
+  var app = App.new(3, 7)
+  screen = type_keys(edit app, "bjbmgo")
+  expect screen.contains("4 of 8") and screen.count("wants another's piece") == 3
+}
+
+test "a served guest's number is written on their piece" {
+  pancake = screen_after("aiem").lines()[1..22].map(line => copy line.char_list().first_items(45))
+  expect "123".chars.all(number => pancake.count(line => line.has(number)) == 1)
+}
+
+test "nothing is cut short on the smallest screen" {
+  var app = App.new(each(0..20), each(3, 7))
+  expect not type_keys(edit app, "").contains("…")
+  for cut in copy app.game.puzzle.hidden_cuts { app.game.lay(cut) }
+  expect not type_keys(edit app, "").contains("…")
+}
+
+test "a screen that's too small says so, and takes no cuts that the player can't see" {
+  var app = sample_app()
+  expect type_keys(edit app, "ai", each((79, 24), (80, 23)))
+    .contains("needs a terminal of 80 by 24")
+  expect app.game.cuts == []
+}
