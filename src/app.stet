@@ -5,7 +5,7 @@ import ./kitchen { Level, cook }
 import ./knife { Knife }
 
 // What came of the last key, if that needs saying.
-pub type Notice = refused(Cut, Refusal) | lifted(Cut)
+pub type Notice = refused(Cut, Refusal) | lifted(Cut) | hinted(Cut) | no_more_hints
 
 pub data App {
   seed: Int,
@@ -46,6 +46,11 @@ pub fn App.undo(edit self) {
   was_aiming = @knife.start is not none
   @cancel()
   if not was_aiming and @game.cuts.last() is some(cut) { @lift(cut) }
+}
+
+pub fn App.ask_for_hint(edit self) {
+  @knife.cancel()
+  @notice = if @game.reveal_hint() is some(hint) { :hinted(hint) } else { :no_more_hints }
 }
 
 fn App.lift(edit self, cut: Cut) {

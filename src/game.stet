@@ -4,9 +4,15 @@ import ./pieces { Tally, Topping, tally_pieces }
 import ./puzzle { Puzzle, are_clean }
 import ./serving { Plate, is_fair, serve, served }
 
-pub type Game { pub readonly puzzle: Puzzle, pub readonly cuts: List<Cut> = [] }
+pub type Game {
+  pub readonly puzzle: Puzzle,
+  pub readonly cuts: List<Cut> = [],
+  // The hidden cuts that have been revealed.
+  pub readonly hints: List<Cut> = [],
+}
   claim @cuts.size <= @puzzle.hidden_cuts.size
   claim are_clean(@cuts, @puzzle.toppings)
+  claim every hint in @hints { @puzzle.hidden_cuts.has(hint) }
 
 pub fn Game.new(take puzzle: Puzzle) -> Game { Game { puzzle } }
 
@@ -25,7 +31,7 @@ pub fn Game.lay(edit self, cut: Cut) {
       and not (old @cuts).has(cut)
       and every topping in @puzzle.toppings { not cut.touches(topping.center) })
   claim @cuts == if succeeds { old @cuts + [cut] } else { old @cuts }
-  claim @puzzle == old @puzzle
+  claim @puzzle == old @puzzle and @hints == old @hints
 
   if @cuts.has(cut) { fail Refusal.already_laid }
   if @topping_in_the_way(cut) is some(topping) { fail Refusal.through(topping) }
@@ -39,9 +45,27 @@ pub fn Game.lift(edit self, cut: Cut) {
     @cuts.has(other) == (other != cut and (old @cuts).has(other))
   }
 
-  claim @puzzle == old @puzzle
+  claim @puzzle == old @puzzle and @hints == old @hints
 
   if @cuts.find(cut) is some(index) { @cuts.remove(index) }
+}
+
+// Reveals one more hidden cut, and prefers one that the player hasn't found. Returns none once
+// they've all been revealed.
+pub fn Game.reveal_hint(edit self) -> Cut? {
+  claim (result is none) == every cut in @puzzle.hidden_cuts { (old @hints).has(cut) }
+  claim if result is some(hint) {
+    @puzzle.hidden_cuts.has(hint) and not (old @hints).has(hint) and @hints == old @hints + [hint]
+  } else {
+    @hints == old @hints
+  }
+
+  claim @cuts == old @cuts and @puzzle == old @puzzle
+
+  secrets = @puzzle.hidden_cuts.filter(cut => not @hints.has(cut))
+  hint: Cut = try (secrets.first_where(cut => not @cuts.has(cut)) else secrets.first())
+  @hints.push(hint)
+  hint
 }
 
 // What lies on each piece, and which piece each guest has.

@@ -1,3 +1,5 @@
+import random
+import ./kitchen
 import ./samples { across, messy, sample_puzzle, upright }
 
 test "guests are served as the cuts are laid" {
@@ -37,4 +39,22 @@ test "a cut that's lifted can be used elsewhere" {
   game.lift(Cut.between(0, 1))
   game.lay(across)
   expect game.cuts == [upright, across] and game.is_won()
+}
+
+test "hints reveal one cut at a time, starting with those not yet found" {
+  var game = Game.new(sample_puzzle())
+  game.lay(upright)
+  expect game.reveal_hint() == across and game.hints == [across]
+  expect game.reveal_hint() == upright
+  expect game.reveal_hint() is none and game.cuts == [upright]
+}
+
+test "laying the hinted cuts wins, in any order" (seed: Int, shuffle: Int) {
+  var game = Game.new(kitchen.cook(seed, each(1..=7))), rng = random.new(shuffle)
+  while game.reveal_hint() is not none {}
+
+  var hints = copy game.hints
+  rng.shuffle(edit hints)
+  for hint in hints { game.lay(hint) }
+  expect game.is_won()
 }

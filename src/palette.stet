@@ -7,6 +7,7 @@ pub const crust_color = Color.numbered(130)
 pub const cut_color = Color.numbered(236)
 pub const notch_color = Color.numbered(231)
 pub const aim_color = Color.numbered(26)
+pub const hint_color = Color.numbered(28)
 pub const blocked_color = Color.numbered(196)
 
 // These are all pale, so that toppings stand out. An uncut pancake is piece 0.

@@ -87,6 +87,7 @@ fn Scene.pixel_at(self, point: Point) -> Pixel {
   }
 
   if @game.cuts.any(cut => is_on_line(cut, @zoom, point)) { return :ink(palette.cut_color) }
+  if @game.hints.any(hint => is_on_dashes(hint, @zoom, point)) { return :ink(palette.hint_color) }
   if not is_within(point, middle, pancake_radius - grid_width) {
     is_notch = any notch in 0..notch_count { is_within(point, notch_point(notch), grid_width) }
     return :ink(if is_notch { palette.notch_color } else { palette.crust_color })

@@ -56,3 +56,16 @@ test "aiming marks the toppings in the way, and the notches that are clear" {
   expect runs.any(run => run.text == "K" and run.style.dim and run.style.reverse)
   expect runs.any(run => run.text == "A" and run.style.color == :green)
 }
+
+fn has_ink(game: Game, color: Color) -> Bool {
+  drawn(game, :small).runs().any(row => row.any(run => run.style.color == color))
+}
+
+test "a hint is drawn until that cut is laid" {
+  var game = Game.new(sample_puzzle())
+  expect not has_ink(game, palette.hint_color)
+  _ = game.reveal_hint()
+  expect has_ink(game, palette.hint_color)
+  game.lay(upright)
+  expect not has_ink(game, palette.hint_color)
+}

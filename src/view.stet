@@ -2,11 +2,13 @@
 import extra/term_ui as ui
 import extra/tui { Run, Style }
 import ./app { App, Notice }
+import ./game { Game }
 import ./geometry { notch_count }
 import ./knife { cut_name, notch_letter }
 import ./order_list
 import ./picture { Zoom }
 
+const good_news = Style { color: :green, bold: true }
 const warning = Style { color: :red, bold: true }
 
 // The title, the status and the keys take a row each.
@@ -33,6 +35,7 @@ fn show_table(app: App, zoom: Zoom) {
     [
       Run { text: " Fair Cuts of Pancake", style: Style { bold: true } },
       Run { text: "   level {app.level}", style: Style { dim: true } },
+      Run { text: hint_list(app.game), style: Style { color: :green } },
     ],
     wraps: false,
   )
@@ -47,7 +50,12 @@ fn show_table(app: App, zoom: Zoom) {
 
   (message, style) = status(app)
   ui.label(" {message}", style: style)
-  ui.label(" A-P notch  ←→ Space aim  U undo  Q quit", style: Style { dim: true })
+  ui.label(" A-P notch  ←→ Space aim  U undo  ? hint  Q quit", style: Style { dim: true })
+}
+
+fn hint_list(game: Game) -> Text {
+  if game.hints.is_empty() { return "" }
+  "   hints {game.hints.map(hint => cut_name(hint)).join(" ")}"
 }
 
 fn handle_keys(edit app: App) {
@@ -60,6 +68,7 @@ fn handle_keys(edit app: App) {
   if ui.is_pressed(:char(' ')) or ui.is_pressed(:enter) { app.pick(app.knife.at) }
   if ui.is_pressed(:escape) { app.cancel() }
   if is_letter_pressed('U') or ui.is_pressed(:backspace) { app.undo() }
+  if ui.is_pressed(:char('?')) { app.ask_for_hint() }
 }
 
 fn is_letter_pressed(capital: Char) -> Bool {
@@ -67,7 +76,7 @@ fn is_letter_pressed(capital: Char) -> Bool {
 }
 
 fn status(app: App) -> (Text, Style) {
-  if app.notice is some(notice) { return notice_text(notice) }
+  if app.notice is some(notice) { return notice_text(notice, app.game) }
   if app.knife.start is some(start) {
     return (
       "From {notch_letter(start)} to where? The green notches are clear of toppings. Esc cancels.",
@@ -75,9 +84,7 @@ fn status(app: App) -> (Text, Style) {
     )
   }
 
-  if app.game.is_won() {
-    return ("Everyone is served!", Style { color: :green, bold: true })
-  }
+  if app.game.is_won() { return ("Everyone is served!", good_news) }
 
   if app.game.cuts.size == app.game.cuts_allowed() {
     return ("Someone is still hungry. Press U, or pick a cut's two notches to lift it.", Style {})
@@ -86,8 +93,12 @@ fn status(app: App) -> (Text, Style) {
   ("Type the letters of two notches to cut between them.", Style {})
 }
 
-fn notice_text(notice: Notice) -> (Text, Style) {
+fn notice_text(notice: Notice, game: Game) -> (Text, Style) {
   match notice {
+    :hinted(cut) if game.cuts.has(cut) =>
+      ("Hint: your cut {cut_name(cut)} is one of the chef's.", good_news)
+    :hinted(cut) => ("Hint: the chef cuts {cut_name(cut)}.", good_news)
+    :no_more_hints => ("That's every hint. Lay just those cuts, and everyone is served.", Style {})
     :lifted(cut) => ("Lifted {cut_name(cut)}.", Style {})
     :refused(cut, :through(topping)) =>
       ("{cut_name(cut)} would go through {topping.kind.named}.", warning)

@@ -91,3 +91,11 @@ test "a screen that's too small says so, and takes no cuts that the player can't
     .contains("needs a terminal of 80 by 24")
   expect app.game.cuts == []
 }
+
+test "each ? shows one more hidden cut, which stays on the screen" {
+  expect not screen_after("").contains("A-I")
+  expect screen_after("?").contains("the chef cuts A-I.") and not screen_after("?").contains("E-M")
+  expect screen_after("??{right}").contains("hints A-I E-M") and cuts_after("??") == []
+  expect screen_after("???").contains("That's every hint.")
+  expect screen_after("ai??").contains("your cut A-I is one of the chef's.")
+}
