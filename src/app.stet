@@ -19,6 +19,18 @@ pub fn App.new(seed: Int, level: Level) -> App {
   App { seed, level, game: Game.new(cook(seed, level)) }
 }
 
+// Starts the level that many steps away, if there is one.
+pub fn App.change_level(edit self, steps: Int) {
+  number = @level.checked_add(steps) else return
+  level = Level.of(number) else return
+  self = App.new(@seed, level)
+}
+
+// Moves on from a pancake that's solved, or else picks the notch under the knife.
+pub fn App.confirm(edit self) {
+  if @game.is_won() and @knife.start is none { @change_level(1) } else { @pick(@knife.at) }
+}
+
 pub fn App.turn_knife(edit self, steps: Int) {
   @notice = none
   @knife.turn(steps)

@@ -48,7 +48,10 @@ fn main() -> u8 {
   }
 
   match ending {
-    :quit => 0
+    :quit => {
+      Console.print("To come back to this pancake, add --seed {app.seed} --level {app.level}")
+      0
+    }
     :interrupted => 130  // as a shell reports Ctrl-C
   }
 }

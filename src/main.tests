@@ -35,3 +35,15 @@ test "it says so if there's no terminal" {
   Terminal.attached = false
   expect main() == 1 and Log.lines.any(line => line.contains("can't use the terminal"))
 }
+
+test "quitting says how to get the same pancake again" {
+  run_as_written()
+  Env.arguments = ["--seed", "-42", "--level", "3"]
+  Stdin.after(1s, "]q")
+  expect main() == 0 and Stdout.out.ends_with("add --seed -42 --level 4\n")
+}
+
+test "a level that doesn't exist is refused" {
+  Env.arguments = ["--level", each("0", "-1", "two", "99999999999999999999")]
+  expect main() == 2 and Log.lines.any(line => line.contains("--level"))
+}

@@ -50,7 +50,9 @@ fn show_table(app: App, zoom: Zoom) {
 
   (message, style) = status(app)
   ui.label(" {message}", style: style)
-  ui.label(" A-P notch  ←→ Space aim  U undo  ? hint  Q quit", style: Style { dim: true })
+  ui.label(" A-P notch  ←→ Space aim  U undo  ? hint  [ ] level  Q quit", style: Style {
+    dim: true,
+  })
 }
 
 fn hint_list(game: Game) -> Text {
@@ -65,10 +67,13 @@ fn handle_keys(edit app: App) {
 
   if ui.is_pressed(:right) { app.turn_knife(1) }
   if ui.is_pressed(:left) { app.turn_knife(-1) }
-  if ui.is_pressed(:char(' ')) or ui.is_pressed(:enter) { app.pick(app.knife.at) }
+  if ui.is_pressed(:char(' ')) { app.pick(app.knife.at) }
+  if ui.is_pressed(:enter) { app.confirm() }
   if ui.is_pressed(:escape) { app.cancel() }
   if is_letter_pressed('U') or ui.is_pressed(:backspace) { app.undo() }
   if ui.is_pressed(:char('?')) { app.ask_for_hint() }
+  if ui.is_pressed(:char(']')) { app.change_level(1) }
+  if ui.is_pressed(:char('[')) { app.change_level(-1) }
 }
 
 fn is_letter_pressed(capital: Char) -> Bool {
@@ -84,13 +89,18 @@ fn status(app: App) -> (Text, Style) {
     )
   }
 
-  if app.game.is_won() { return ("Everyone is served!", good_news) }
+  if app.game.is_won() { return (praise(app.game), good_news) }
 
   if app.game.cuts.size == app.game.cuts_allowed() {
     return ("Someone is still hungry. Press U, or pick a cut's two notches to lift it.", Style {})
   }
 
   ("Type the letters of two notches to cut between them.", Style {})
+}
+
+fn praise(game: Game) -> Text {
+  help = if game.hints.is_empty() { "no hints" } else { game.hints.size.with_noun("hint", "hints") }
+  "Everyone is served, with {help}! Press Enter for the next pancake."
 }
 
 fn notice_text(notice: Notice, game: Game) -> (Text, Style) {

@@ -55,8 +55,25 @@ test "undo lifts the last cut, and picking a cut again lifts that one" {
 }
 
 test "serving everyone wins" {
-  expect screen_after("aiem").contains("Everyone is served!")
-  expect not screen_after("ai").contains("Everyone is served!")
+  expect screen_after("aiem").contains("Everyone is served, with no hints!")
+  expect screen_after("?aiem").contains("Everyone is served, with 1 hint!")
+  expect not screen_after("ai").contains("Everyone is served")
+}
+
+test "Enter brings the next pancake only once this one is solved" {
+  expect screen_after("ai\r").contains("level 2")
+  var app = sample_app()
+  expect type_keys(edit app, "?aiem\r").contains("level 3") and app == App.new(0, 3)
+}
+
+test "the brackets change the level, and stop at the first and the last" {
+  var app = App.new(0, 1)
+  _ = type_keys(edit app, "[[]]][")
+  expect app == App.new(0, 3)
+
+  app = App.new(0, Int.max_value())
+  _ = type_keys(edit app, "]")
+  expect app.level == Int.max_value()
 }
 
 test "the list shows each order, and what a served guest has" {
