@@ -13,6 +13,7 @@ pub data App {
   game: Game,
   knife: Knife = Knife {},
   notice: Notice? = none,
+  is_reading_help: Bool = false,
 }
 
 pub fn App.new(seed: Int, level: Level) -> App {

@@ -28,6 +28,8 @@ pub fn show(edit app: App) {
     ui.column(padding: ((columns - width) / 2, (rows - height) / 2), () => show_table(app, zoom))
     handle_keys(edit app)
   })
+
+  if app.is_reading_help { show_help(edit app) }
 }
 
 fn show_table(app: App, zoom: Zoom) {
@@ -50,7 +52,7 @@ fn show_table(app: App, zoom: Zoom) {
 
   (message, style) = status(app)
   ui.label(" {message}", style: style)
-  ui.label(" A-P notch  ←→ Space aim  U undo  ? hint  [ ] level  Q quit", style: Style {
+  ui.label(" A-P notch  ←→ Space aim  U undo  ? hint  [ ] level  Tab help  Q quit", style: Style {
     dim: true,
   })
 }
@@ -58,6 +60,33 @@ fn show_table(app: App, zoom: Zoom) {
 fn hint_list(game: Game) -> Text {
   if game.hints.is_empty() { return "" }
   "   hints {game.hints.map(hint => cut_name(hint)).join(" ")}"
+}
+
+const help_text = """
+  Cut the pancake so that every guest gets a piece with the toppings they
+  ordered. "2 berries" means exactly two, and "2+ berries" two or more. A
+  topping that an order doesn't mention doesn't matter.
+
+  Each piece serves one guest, and pieces may be left over. They're handed
+  out for you, to as many guests as can be. No cut may touch a topping.
+
+  A to P        pick a notch: two make a cut, or lift one that's there
+  ← → Space     move around the rim and pick, to preview a cut
+  Esc           cancel a cut that's half picked
+  U, Backspace  lift the last cut
+  ?             reveal one of the chef's hidden cuts
+  [ ]           go to the previous or the next level
+  Q             quit
+
+  Press Tab or Esc to go back.
+  """
+
+fn show_help(edit app: App) {
+  ui.dialog("help", "How to play", width: :fixed(76), () => {
+    for line in help_text.lines() { ui.label(line) }
+    if ui.is_pressed(:tab) or ui.is_pressed(:escape) { app.is_reading_help = false }
+    if is_letter_pressed('Q') { ui.quit() }
+  })
 }
 
 fn handle_keys(edit app: App) {
@@ -74,6 +103,7 @@ fn handle_keys(edit app: App) {
   if ui.is_pressed(:char('?')) { app.ask_for_hint() }
   if ui.is_pressed(:char(']')) { app.change_level(1) }
   if ui.is_pressed(:char('[')) { app.change_level(-1) }
+  if ui.is_pressed(:tab) { app.is_reading_help = true }
 }
 
 fn is_letter_pressed(capital: Char) -> Bool {

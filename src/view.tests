@@ -116,3 +116,9 @@ test "each ? shows one more hidden cut, which stays on the screen" {
   expect screen_after("???").contains("That's every hint.")
   expect screen_after("ai??").contains("your cut A-I is one of the chef's.")
 }
+
+test "the help fits the screen, and no cut is laid behind it" {
+  expect screen_after("\t").contains("How to play") and not screen_after("\t").contains("…")
+  expect cuts_after("\tai") == []
+  expect cuts_after("\t{each("\t", "\x1b")}ai") == [upright]
+}
