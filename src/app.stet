@@ -68,5 +68,7 @@ pub fn App.ask_for_hint(edit self) {
 
 fn App.lift(edit self, cut: Cut) {
   @game.lift(cut)
-  @notice = :lifted(cut)
+
+  // Lifting a cut can win too, and that's the bigger news.
+  if not @game.is_won() { @notice = :lifted(cut) }
 }

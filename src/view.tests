@@ -1,6 +1,7 @@
 // A Session runs the view with no terminal.
 import ./game { Game }
-import ./samples { across, sample_puzzle, upright }
+import ./puzzle
+import ./samples { across, sample_orders, sample_puzzle, sample_toppings, upright }
 
 const left = "\x1b[D"
 const right = "\x1b[C"
@@ -58,6 +59,12 @@ test "serving everyone wins" {
   expect screen_after("aiem").contains("Everyone is served, with no hints!")
   expect screen_after("?aiem").contains("Everyone is served, with 1 hint!")
   expect not screen_after("ai").contains("Everyone is served")
+}
+
+test "a win is announced when it comes from lifting a cut" {
+  one_order = puzzle.Puzzle.of(sample_toppings, sample_orders[..1], [upright, across])
+  var app = App { seed: 0, level: 2, game: Game.new(one_order else panic("it's unsolvable")) }
+  expect type_keys(edit app, "aiabu").contains("Everyone is served")
 }
 
 test "Enter brings the next pancake only once this one is solved" {
