@@ -129,3 +129,25 @@ test "the help fits the screen, and no cut is laid behind it" {
   expect cuts_after("\tai") == []
   expect cuts_after("\t{each("\t", "\x1b")}ai") == [upright]
 }
+
+type Side = Int where 0 <= it <= 140
+
+test "any keys on any screen leave a game that the hints can finish" (
+  seed: Int,
+  choices: [u8; 24],
+  columns: Side,
+  rows: Side,
+) {
+  set_time_limit(120s)
+  var app = App.new(seed, 1 + seed.floor_mod(7)), session = ui.Session.new((80, 24))
+  for choice in choices {
+    _ = session.render((edit provider) => with ui.View = edit provider { show(edit app) })
+    events = session.active_events().filter(event => event is not :key(:char('q' | 'Q'), _))
+    session.send_event(events[choice % events.size])
+  }
+
+  _ = type_keys(edit app, "", (columns, rows))
+  _ = type_keys(edit app, "\x1buuuuu????")
+  hinted = app.game.hints.map(hint => cut_name(hint)).join("")
+  expect type_keys(edit app, hinted).contains("Everyone is served")
+}

@@ -1,6 +1,5 @@
-// Types into the built program, PROGRAM, on a terminal of its own, and checks what it draws.
-//
-// Keep this to starting, a key or two and quitting. Test whole screens with a ui.Session.
+// Plays the built program, PROGRAM, on a terminal of its own: it solves a pancake of the hardest
+// kind by reading the hints from the screen, moves on to the next, and quits.
 import exec
 import net
 import settings
@@ -9,10 +8,16 @@ import extra/tui
 
 // Plays the program's output on `screen`, which is a terminal emulator, until that shows `text`.
 fn wait_for(terminal: net.Conn, edit screen: tui.Pane, text: Str) {
-  while not screen.frame(0).text().contains(text) {
+  while screen.is_updating() or not screen.frame(0).text().contains(text) {
     output = tasks.limit_waits(10s, () => terminal.next()) catch _ { none }
     _ = screen.push(output else panic("it didn't show {text}, but {screen.frame(0).text()}"))
   }
+}
+
+// Returns the cut that the hint on the screen names, such as "B-J". The game ignores the dash.
+fn hinted_cut(screen: Str) -> Text {
+  (_, some(rest)) = screen.cut_text("the chef cuts ") else panic("there's no hint in {screen}")
+  rest.first_bytes(3)
 }
 
 fn main() {
@@ -25,11 +30,22 @@ fn main() {
     input_permit: exec.any_input(),
   }
 
-  // To pass arguments, write "{program} ARG" in place of `program`.
   :started(child) = exec.start(program, options) else panic("it didn't start")
   terminal = Exec.stream(child, :input) else panic("it has no terminal")
   var screen = tui.Pane.new(80, 24, 0)
-  wait_for(terminal, edit screen, "Fair Cuts of Pancake")
+  wait_for(terminal, edit screen, "0 of 2 guests served")
+  terminal.add("]]]]]]".bytes)
+  wait_for(terminal, edit screen, "level 7")
+  for laid in 1..=4 {
+    terminal.add("?".bytes)
+    wait_for(terminal, edit screen, "the chef cuts ")
+    terminal.add(hinted_cut(screen.frame(0).text()).bytes)
+    if laid < 4 { wait_for(terminal, edit screen, "Type the letters") }
+  }
+
+  wait_for(terminal, edit screen, "Everyone is served, with 4 hints!")
+  terminal.add("\r".bytes)
+  wait_for(terminal, edit screen, "level 8")
   terminal.add("q".bytes)
 
   // Read to the end, since it can't end while the terminal's buffer is full.
