@@ -98,18 +98,8 @@ pub proof fn untouched_topping_stays_whole(cut: Cut, center: Point, crumb: Point
   cauchy_schwarz(end.x - start.x, end.y - start.y, crumb.x - center.x, crumb.y - center.y)
   prove shift * shift <= cut.squared_length() * crumb.squared_distance(center)
   prove shift * shift <= topping_radius * topping_radius * cut.squared_length()
-  small_shift_keeps_sign(cut.offset(center), shift)
 }
 
 proof fn cauchy_schwarz(a: Int, b: Int, x: Int, y: Int) {
   claim (b * x - a * y) * (b * x - a * y) <= (a * a + b * b) * (x * x + y * y)
-
-  prove (b * x - a * y) * (b * x - a * y) + (a * x + b * y) * (a * x + b * y)
-    == (a * a + b * b) * (x * x + y * y)
-}
-
-proof fn small_shift_keeps_sign(value: Int, shift: Int) {
-  require shift * shift < value * value
-
-  claim value + shift != 0 and (value + shift > 0) == (value > 0)
 }

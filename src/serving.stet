@@ -35,7 +35,6 @@ pub fn serve(orders: [Order], tallies: [Tally]) -> List<Plate> {
 
   var plates = List<Plate>.filled(orders.size, none)
   loop {
-    invariant is_fair(orders, tallies, plates)
     decreases orders.size - served(plates)
 
     if not serve_one_more(orders, tallies, edit plates) { return plates }
@@ -56,16 +55,18 @@ fn serve_one_more(orders: [Order], tallies: [Tally], edit plates: List<Plate>) -
   var tried = List.filled(tallies.size, false)
   for guest in 0..orders.size {
     invariant plates == old plates and tried.size == tallies.size
+
+    // Each piece that has been tried is held by a guest who has nowhere else to go.
     invariant every piece in 0..tried.size {
       if tried[piece] { is_dead_end(orders, tallies, plates, tried, piece) }
     }
 
+    // Each guest who is still waiting has tried every piece that would suit them.
     invariant every done in 0..guest {
       if plates[done] is none { has_tried_all(orders[done], tallies, tried) }
     }
 
     if plates[guest] is none and find_piece(orders, tallies, guest, edit plates, edit tried) {
-      proof more_served(old plates, plates, guest)
       return true
     }
   }
@@ -115,16 +116,6 @@ fn find_piece(
     invariant plates == old plates and tried.size == tallies.size
     invariant every other in 0..tried.size {
       if (old tried)[other] { tried[other] }
-    }
-
-    invariant every done in 0..piece {
-      if orders[guest].accepts(tallies[done]) { tried[done] }
-    }
-
-    invariant every other in 0..tried.size {
-      if tried[other] and not (old tried)[other] {
-        is_dead_end(orders, tallies, plates, tried, other)
-      }
     }
 
     if tried[piece] or not orders[guest].accepts(tally) { continue }

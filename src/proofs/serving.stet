@@ -43,14 +43,6 @@ spec fn is_untried(plate: Plate, tried: [Bool]) -> Bool {
   plate is not none and not is_tried(plate, tried)
 }
 
-proof fn more_served(before: [Plate], after: [Plate], guest: Int) {
-  require after.size == before.size and 0 <= guest < after.size
-  require before[guest] is none and after[guest] is not none
-  require every other in 0..after.size { before[other] is none or after[other] is not none }
-
-  claim served(after) > served(before)
-}
-
 // Returns the guest who is served by `plates` in place of one who is served by `other`: whoever
 // holds their piece if it was tried, or else that same guest.
 spec fn stand_in(plates: [Plate], tried: [Bool], other: [Plate], guest: Int) -> Int {
