@@ -15,3 +15,14 @@ SPEC.md is a short brief, so these were decided here. The owner may want them ot
 5. Every pancake can be solved with the cuts that I'm given.
 6. A hint shows me one more of the hidden cuts, and following all the hints wins.
 7. No two pieces have the same color.
+
+## Other rules that a player would notice
+- A refused cut stays in sight until the next move, in red if a topping was in its way.
+- A cut between neighboring notches is allowed, and uses up a cut like any other.
+- Laying a cut never changes the color of one side of it. Lifting an earlier cut may recolor the pieces.
+- When several assignments serve the most guests, the guests earlier in the list are served. They may change pieces to make room for later ones.
+- A hint shows a hidden cut that the player hasn't laid, if there's one left to show. It doesn't lay it, and costs nothing but a mention at the win.
+- Any level can be reached without winning. Changing the level drops the cuts and the hints.
+- A new pancake has some of each kind of topping, and at most five toppings on a piece of the hidden solution.
+- A served guest's number is left off a piece that has no room for it.
+- On a terminal smaller than 80 by 24, the game waits, and takes no cuts.
