@@ -56,6 +56,12 @@ pub fn App.pick(edit self, notch: Notch) {
 
 // Takes back a cut that's half picked, or else the last one that was laid.
 pub fn App.undo(edit self) {
+  claim if old @knife.start is none and (old @game.cuts).last() is some(last) {
+    @game.cuts + [last] == old @game.cuts
+  } else {
+    @game.cuts == old @game.cuts
+  }
+
   was_aiming = @knife.start is not none
   @cancel()
   if not was_aiming and @game.cuts.last() is some(cut) { @lift(cut) }

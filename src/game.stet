@@ -45,6 +45,8 @@ pub fn Game.lift(edit self, cut: Cut) {
     @cuts.has(other) == (other != cut and (old @cuts).has(other))
   }
 
+  // The others stay in the order that they were laid, which undo and the colors rely on.
+  claim @cuts == (old @cuts).filter(other => other != cut)
   claim @puzzle == old @puzzle and @hints == old @hints
 
   if @cuts.find(cut) is some(index) { @cuts.remove(index) }

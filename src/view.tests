@@ -55,6 +55,20 @@ test "undo lifts the last cut, and picking a cut again lifts that one" {
   expect cuts_after("aiemia") == [across] and screen_after("aiemia").contains("Lifted A-I.")
 }
 
+test "undo goes back through the cuts in order, after an earlier one was lifted" {
+  var app = App.new(0, 7)
+  for cut in copy app.game.puzzle.hidden_cuts { app.game.lay(cut) }
+  var expected = copy app.game.cuts
+  _ = type_keys(edit app, cut_name(expected.remove(each(0..4))))
+  while not expected.is_empty() {
+    expect app.game.cuts == expected
+    _ = type_keys(edit app, "u")
+    _ = expected.pop()
+  }
+
+  expect app.game.cuts == []
+}
+
 test "serving everyone wins" {
   expect screen_after("aiem").contains("Everyone is served, with no hints!")
   expect screen_after("?aiem").contains("Everyone is served, with 1 hint!")
