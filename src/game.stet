@@ -1,5 +1,5 @@
 // A puzzle as it's being played.
-import ./geometry { Cut }
+import ./geometry { Cut, goes_through }
 import ./pieces { Tally, Topping, tally_pieces }
 import ./puzzle { Puzzle, are_clean }
 import ./serving { Plate, is_fair, serve, served }
@@ -20,6 +20,18 @@ pub fn Game.new(take puzzle: Puzzle) -> Game { Game { puzzle } }
 pub fn Game.cuts_allowed(self) -> Size { @puzzle.hidden_cuts.size }
 
 pub fn Game.topping_in_the_way(self, cut: Cut) -> Topping? {
+  claim if result is some(topping) {
+    @puzzle.toppings.has(topping) and goes_through(cut, topping.center)
+  } else {
+    every topping in @puzzle.toppings { not goes_through(cut, topping.center) }
+  }
+
+  prove every topping in @puzzle.toppings {
+    cut.touches(topping.center) == goes_through(cut, topping.center)
+  } by {
+    geometry.touching_is_exact(cut, topping.center)
+  }
+
   @puzzle.toppings.first_where(topping => cut.touches(topping.center))
 }
 
@@ -30,6 +42,10 @@ pub fn Game.lay(edit self, cut: Cut) {
     == ((old @cuts).size < @puzzle.hidden_cuts.size
       and not (old @cuts).has(cut)
       and every topping in @puzzle.toppings { not cut.touches(topping.center) })
+  claim if fails Refusal.through(topping) {
+    @puzzle.toppings.has(topping) and goes_through(cut, topping.center)
+  }
+
   claim @cuts == if succeeds { old @cuts + [cut] } else { old @cuts }
   claim @puzzle == old @puzzle and @hints == old @hints
 

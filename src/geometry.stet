@@ -1,5 +1,6 @@
 // The pancake's rim and the cuts across it. Everything is measured in whole numbers, so no answer
 // depends on rounding.
+part proofs/geometry
 
 // The pancake is a disc around (0, 0). A circle of this radius passes exactly through whole-number
 // points that are almost evenly spaced, and those are the notches.
@@ -100,6 +101,35 @@ pub proof fn untouched_topping_stays_whole(cut: Cut, center: Point, crumb: Point
   prove shift * shift <= topping_radius * topping_radius * cut.squared_length()
 }
 
-proof fn cauchy_schwarz(a: Int, b: Int, x: Int, y: Int) {
-  claim (b * x - a * y) * (b * x - a * y) <= (a * a + b * b) * (x * x + y * y)
+// How far along a cut some point is, from 0 at one notch to 1 at the other.
+spec data Fraction { part: Int, whole: Int }
+
+// The point that far along the cut is on the topping with this center. The point needn't be a whole
+// number, so every length is multiplied by `whole`.
+spec fn is_on_topping(cut: Cut, along: Fraction, center: Point) -> Bool {
+  start = notch_point(cut.from)
+  end = notch_point(cut.to)
+  x = along.whole * (start.x - center.x) + along.part * (end.x - start.x)
+  y = along.whole * (start.y - center.y) + along.part * (end.y - start.y)
+  reach = along.whole * topping_radius
+  along.whole > 0 and 0 <= along.part <= along.whole and x * x + y * y <= reach * reach
+}
+
+// Some point between the cut's two notches is on the topping, or on its edge.
+pub spec fn goes_through(cut: Cut, center: Point) -> Bool {
+  any along: Fraction { is_on_topping(cut, along, center) }
+}
+
+// For a topping that lies on the pancake, `touches` is neither wider nor narrower than the topping.
+pub proof fn touching_is_exact(cut: Cut, center: Point) {
+  require center.squared_distance(middle) <= (pancake_radius - topping_radius).pow(2)
+
+  claim cut.touches(center) == goes_through(cut, center)
+
+  if cut.touches(center) { nearest_point_is_on_topping(cut, center) }
+  prove every along: Fraction {
+    if is_on_topping(cut, along, center) { cut.touches(center) }
+  } by {
+    any_point_on_topping_touches(cut, along, center)
+  }
 }
