@@ -1,4 +1,6 @@
 // A puzzle as it's being played.
+part proofs/game
+
 import ./geometry { Cut, goes_through }
 import ./pieces { Tally, Topping, tally_pieces }
 import ./puzzle { Puzzle, are_clean }
@@ -103,7 +105,12 @@ pub fn Game.service(self) -> Service {
 
 pub fn Game.is_won(self) -> Bool {
   claim result == (served(@service().plates) == @puzzle.orders.size)
-  claim if @cuts == @puzzle.hidden_cuts { result }
+
+  // Laying all of the hidden cuts wins, in any order.
+  claim if every cut in @puzzle.hidden_cuts { @cuts.has(cut) } { result } by {
+    pigeonhole(@puzzle.hidden_cuts, cut => cut, @cuts)
+    puzzle.order_of_cuts_is_ignored(@puzzle.hidden_cuts, @cuts, @puzzle.toppings, @puzzle.orders)
+  }
 
   puzzle.serves_everyone(@cuts, @puzzle.toppings, @puzzle.orders)
 }

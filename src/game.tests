@@ -55,6 +55,7 @@ test "laying the hinted cuts wins, in any order" (seed: Int, shuffle: Int) {
 
   var hints = copy game.hints
   rng.shuffle(edit hints)
+  expect hints_win(game, hints)
   for hint in hints { game.lay(hint) }
   expect game.is_won()
 }

@@ -1,8 +1,10 @@
 // A pancake and its orders, with hidden cuts that are known to serve every guest.
+part proofs/puzzle
+
 import ./geometry { Cut }
 import ./orders { Order }
-import ./pieces { Topping, max_cuts, tally_pieces }
-import ./serving { serve }
+import ./pieces { Kind, Topping, lying_on, max_cuts, only_cuts_divide, piece_at, tally_pieces }
+import ./serving { Plate, is_fair, serve, served }
 
 pub type Puzzle {
   pub readonly toppings: List<Topping>,
@@ -24,6 +26,26 @@ pub fn serves_everyone(cuts: [Cut], toppings: [Topping], orders: [Order]) -> Boo
   require cuts.size <= max_cuts
 
   serve(orders, tally_pieces(toppings, cuts)).all(plate => plate is not none)
+}
+
+// The same cuts serve everyone in whatever order they're laid.
+pub proof fn order_of_cuts_is_ignored(
+  cuts: [Cut],
+  reordered: [Cut],
+  toppings: [Topping],
+  orders: [Order],
+) {
+  require cuts.size <= max_cuts and reordered.size <= max_cuts
+  require every cut in cuts { reordered.has(cut) }, every cut in reordered { cuts.has(cut) }
+  require serves_everyone(cuts, toppings, orders)
+
+  claim serves_everyone(reordered, toppings, orders)
+
+  spec plates = serve(orders, tally_pieces(toppings, cuts))
+  spec moved = plates.map(plate => renumbered(cuts, reordered, toppings, plate))
+  renumbering_is_fair(cuts, reordered, toppings, orders, plates, moved)
+  prove served(moved) == orders.size
+  prove served(serve(orders, tally_pieces(toppings, reordered))) >= orders.size
 }
 
 // Returns none unless the player could lay these cuts, and would win by them.

@@ -1,0 +1,23 @@
+// A rule that takes several moves to state. The program never calls this.
+part of game
+
+// Once every hint has been shown, a player who starts from an uncut pancake can lay the hinted cuts
+// in any order. None is refused, and they win.
+pub fn hints_win(take game: Game, order: [Cut]) -> Bool {
+  proved require game.cuts == [] and every cut in game.puzzle.hidden_cuts { game.hints.has(cut) }
+  proved require order.all_distinct(cut => cut)
+  proved require every cut in order { game.hints.has(cut) }
+  proved require every cut in game.hints { order.has(cut) }
+
+  claim succeeds and result
+
+  proof pigeonhole(order, cut => cut, game.puzzle.hidden_cuts)
+  var played = game
+  for index, cut in order {
+    invariant played.cuts == order[..index] and played.puzzle == (old game).puzzle
+
+    played.lay(cut)
+  }
+
+  played.is_won()
+}
