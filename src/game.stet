@@ -4,7 +4,7 @@ part proofs/game
 import ./geometry { Cut, goes_through }
 import ./pieces { Tally, Topping, tally_pieces }
 import ./puzzle { Puzzle, are_clean }
-import ./serving { Plate, is_fair, serve, served }
+import ./serving { Plate, favors_earlier, is_fair, serve, served }
 
 pub type Game {
   pub readonly puzzle: Puzzle,
@@ -97,6 +97,8 @@ pub fn Game.service(self) -> Service {
   claim every other: List<Plate> {
     if is_fair(@puzzle.orders, result.tallies, other) { served(other) <= served(result.plates) }
   }
+
+  claim favors_earlier(@puzzle.orders, result.tallies, result.plates)
 
   tallies = tally_pieces(@puzzle.toppings, @cuts)
   plates = serve(@puzzle.orders, tallies)

@@ -25,6 +25,18 @@ pub spec fn is_fair(orders: [Order], tallies: [Tally], plates: [Plate]) -> Bool 
 
 pub spec fn served(plates: [Plate]) -> Int { plates.count(plate => plate is not none) }
 
+// However far down the list you count, no other way serves more of the guests up to there. So
+// nobody goes without for the sake of someone later.
+pub spec fn favors_earlier(orders: [Order], tallies: [Tally], plates: [Plate]) -> Bool {
+  every other: List<Plate> {
+    every count in 0..=orders.size {
+      if plates.size == orders.size and is_fair(orders, tallies, other) {
+        served(other[..count]) <= served(plates[..count])
+      }
+    }
+  }
+}
+
 // Returns each guest's plate.
 pub fn serve(orders: [Order], tallies: [Tally]) -> List<Plate> {
   claim terminates
@@ -33,19 +45,23 @@ pub fn serve(orders: [Order], tallies: [Tally]) -> List<Plate> {
     if is_fair(orders, tallies, other) { served(other) <= served(result) }
   }
 
+  claim favors_earlier(orders, tallies, result)
+
   var plates = List<Plate>.filled(orders.size, none)
   loop {
     decreases orders.size - served(plates)
+    invariant is_fair(orders, tallies, plates) and is_earliest_so_far(orders, tallies, plates)
 
     if not serve_one_more(orders, tallies, edit plates) { return plates }
   }
 }
 
-// Serves one guest who is waiting, or returns false if there's no way to.
+// Serves the first waiting guest who can be served, or returns false if there's none.
 fn serve_one_more(orders: [Order], tallies: [Tally], edit plates: List<Plate>) -> Bool {
-  proved require is_fair(orders, tallies, plates)
+  proved require is_fair(orders, tallies, plates) and is_earliest_so_far(orders, tallies, plates)
 
-  claim is_fair(orders, tallies, plates)
+  claim is_fair(orders, tallies, plates) and is_earliest_so_far(orders, tallies, plates)
+  claim result or favors_earlier(orders, tallies, plates)
   claim if result { served(plates) > served(old plates) }
   claim every other: List<Plate> {
     if not result and is_fair(orders, tallies, other) { served(other) <= served(plates) }
@@ -66,7 +82,10 @@ fn serve_one_more(orders: [Order], tallies: [Tally], edit plates: List<Plate>) -
       if plates[done] is none { has_tried_all(orders[done], tallies, tried) }
     }
 
+    proof is_stuck_before(orders, tallies, plates, tried, guest)
+    spec stuck = tried
     if plates[guest] is none and find_piece(orders, tallies, guest, edit plates, edit tried) {
+      proof first_guest_stays_earliest(orders, tallies, old plates, plates, stuck, guest)
       return true
     }
   }
@@ -74,9 +93,10 @@ fn serve_one_more(orders: [Order], tallies: [Tally], edit plates: List<Plate>) -
   prove every other: List<Plate> {
     if is_fair(orders, tallies, other) { served(other) <= served(plates) }
   } by {
-    nothing_serves_more(orders, tallies, plates, tried, other)
+    nothing_serves_more(orders, tallies, plates, tried, other, orders.size)
   }
 
+  proof is_stuck_before(orders, tallies, plates, tried, orders.size)
   false
 }
 

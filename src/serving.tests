@@ -10,6 +10,12 @@ test "a piece that suits two guests serves only the first" {
   expect serve([any_berry, any_berry], [Tally { berries: 2 }]) == [0, none]
 }
 
+test "the last guest goes without, even if an earlier one has to move" {
+  tallies = [Tally { berries: 1 }, Tally { berries: 1, nuts: 1 }]
+  expect serve([any_berry, berry_no_nuts, any_berry], tallies) == [1, 0, none]
+  expect serve([berry_no_nuts, berry_no_nuts, any_berry], tallies) == [0, none, 1]
+}
+
 test "there may be no guests, or no pieces" {
   expect serve([], [Tally { berries: 1 }]) == []
   expect serve([any_berry], []) == [none]
@@ -36,7 +42,10 @@ fn most_served(orders: [Order], tallies: [Tally]) -> Int {
 // Counts are small, so that guests often want the same pieces.
 type Few = Int where 0 <= it <= 2
 
-test "it serves as many as trying every way does" (wants: [(Few, Few); 6], has: [(Few, Few); 6]) {
+test "it serves as many as trying every way does, earliest first" (
+  wants: [(Few, Few); 6],
+  has: [(Few, Few); 6],
+) {
   orders = wants.map(((berries, nuts)) => Order {
     berries: :at_least(berries),
     nuts: if nuts == 2 { :any_amount } else { :exactly(nuts) },
@@ -44,5 +53,9 @@ test "it serves as many as trying every way does" (wants: [(Few, Few); 6], has: 
   })
 
   tallies = has.map(((berries, nuts)) => Tally { berries, nuts, butter: 1 })
-  expect serve(orders, tallies).count(plate => plate is not none) == most_served(orders, tallies)
+  plates = serve(orders, tallies)
+  for count in 0..=orders.size {
+    expect plates[..count].count(plate => plate is not none)
+      == most_served(orders[..count], tallies)
+  }
 }

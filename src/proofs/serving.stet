@@ -1,4 +1,4 @@
-// Why no other way of handing out the pieces serves more guests.
+// Why no other way of handing out the pieces serves more guests, or earlier ones.
 part of serving
 
 // Every piece that this order accepts has been tried.
@@ -67,28 +67,29 @@ spec fn served_guests(plates: [Plate]) -> [Int] {
   if last is none { earlier } else { earlier + [plates.size - 1] }
 }
 
-// This is König's argument. When the search is stuck, each guest whom `other` serves has a
-// different stand-in whom `plates` serves.
+// This is König's argument. When the search is stuck for the first `count` guests, each of them
+// whom `other` serves has a different stand-in whom `plates` serves.
 proof fn nothing_serves_more(
   orders: [Order],
   tallies: [Tally],
   plates: [Plate],
   tried: [Bool],
   other: [Plate],
+  count: Int,
 ) {
   require is_fair(orders, tallies, plates) and is_fair(orders, tallies, other)
-  require tried.size == tallies.size
+  require tried.size == tallies.size and 0 <= count <= orders.size
   require every piece in 0..tried.size {
     if tried[piece] { is_dead_end(orders, tallies, plates, tried, piece) }
   }
 
-  require every guest in 0..plates.size {
+  require every guest in 0..count {
     if plates[guest] is none { has_tried_all(orders[guest], tallies, tried) }
   }
 
-  claim served(other) <= served(plates)
+  claim served(other[..count]) <= served(plates)
 
-  prove every guest in 0..other.size {
+  prove every guest in 0..count {
     if is_untried(other[guest], tried) { is_untried(plates[guest], tried) }
   }
 
@@ -100,8 +101,97 @@ proof fn nothing_serves_more(
   }
 
   pigeonhole(
-    served_guests(other),
+    served_guests(other[..count]),
     guest => stand_in(plates, tried, other, guest),
     served_guests(plates),
   )
+}
+
+// No other way serves more of the first guests, unless it serves more of them than `plates` serves
+// in all.
+spec fn is_earliest_so_far(orders: [Order], tallies: [Tally], plates: [Plate]) -> Bool {
+  every other: List<Plate> {
+    every count in 0..=orders.size {
+      if plates.size == orders.size and is_fair(orders, tallies, other) {
+        min(served(other[..count]), served(plates)) <= served(plates[..count])
+      }
+    }
+  }
+}
+
+// The guests before this one are served as well as they can be.
+spec fn is_best_before(orders: [Order], tallies: [Tally], plates: [Plate], guest: Int) -> Bool {
+  every other: List<Plate> {
+    every count in 0..=guest {
+      if guest <= plates.size == orders.size and is_fair(orders, tallies, other) {
+        served(other[..count]) <= served(plates[..count])
+      }
+    }
+  }
+}
+
+proof fn is_stuck_before(
+  orders: [Order],
+  tallies: [Tally],
+  plates: [Plate],
+  tried: [Bool],
+  guest: Int,
+) {
+  require is_fair(orders, tallies, plates) and is_earliest_so_far(orders, tallies, plates)
+  require tried.size == tallies.size and 0 <= guest <= orders.size
+  require every piece in 0..tried.size {
+    if tried[piece] { is_dead_end(orders, tallies, plates, tried, piece) }
+  }
+
+  require every done in 0..guest {
+    if plates[done] is none { has_tried_all(orders[done], tallies, tried) }
+  }
+
+  claim is_best_before(orders, tallies, plates, guest)
+
+  prove every other: List<Plate> {
+    every count in 0..=guest {
+      if is_fair(orders, tallies, other) { served(other[..count]) <= served(plates) }
+    }
+  } by {
+    nothing_serves_more(orders, tallies, plates, tried, other, count)
+  }
+}
+
+proof fn first_guest_stays_earliest(
+  orders: [Order],
+  tallies: [Tally],
+  before: [Plate],
+  after: [Plate],
+  tried: [Bool],
+  guest: Int,
+) {
+  require 0 <= guest < before.size == orders.size and before[guest] is none
+  require is_earliest_so_far(orders, tallies, before)
+  require is_best_before(orders, tallies, before, guest)
+  require has_moved(before, after, tried, guest)
+
+  claim is_earliest_so_far(orders, tallies, after)
+
+  prove every count in 0..=orders.size {
+    served(after[..count]) == served(before[..count]) + Int(guest < count)
+  } by {
+    only_one_is_added(before, after, guest, count)
+  }
+
+  prove served(after[..orders.size]) == served(after)
+  prove served(before[..orders.size]) == served(before)
+  prove served(after) == served(before) + 1
+}
+
+proof fn only_one_is_added(before: [Plate], after: [Plate], guest: Int, count: Int) {
+  require 0 <= guest < before.size == after.size and 0 <= count <= before.size
+  require before[guest] is none and after[guest] is not none
+  require every other in 0..before.size {
+    other == guest or (before[other] is none) == (after[other] is none)
+  }
+
+  claim served(after[..count]) == served(before[..count]) + Int(guest < count)
+
+  if count > 0 { only_one_is_added(before, after, guest, count - 1) }
 }
