@@ -3,7 +3,9 @@ part proofs/puzzle
 
 import ./geometry { Cut }
 import ./orders { Order }
-import ./pieces { Kind, Topping, lying_on, max_cuts, only_cuts_divide, piece_at, tally_pieces }
+import ./pieces {
+  Kind, Tally, Topping, lying_on, max_cuts, only_cuts_divide, piece_at, tally_pieces,
+}
 import ./serving { Plate, is_fair, serve, served }
 
 pub type Puzzle {
@@ -22,10 +24,23 @@ pub fn are_clean(cuts: [Cut], toppings: [Topping]) -> Bool {
   }
 }
 
+// There's some way to give every guest a piece of their own that's what they ordered.
+pub spec fn can_serve_everyone(orders: [Order], tallies: [Tally]) -> Bool {
+  any plates: List<Plate> {
+    is_fair(orders, tallies, plates) and served(plates) == orders.size
+  }
+}
+
 pub fn serves_everyone(cuts: [Cut], toppings: [Topping], orders: [Order]) -> Bool {
   require cuts.size <= max_cuts
 
-  serve(orders, tally_pieces(toppings, cuts)).all(plate => plate is not none)
+  claim result == can_serve_everyone(orders, tally_pieces(toppings, cuts))
+
+  plates = serve(orders, tally_pieces(toppings, cuts))
+
+  // These are the plates that settle it, either way.
+  prove plates.all(plate => plate is not none) == (served(plates) == orders.size)
+  plates.all(plate => plate is not none)
 }
 
 // The same cuts serve everyone in whatever order they're laid.
@@ -50,6 +65,17 @@ pub proof fn order_of_cuts_is_ignored(
 
 // Returns none unless the player could lay these cuts, and would win by them.
 pub fn Puzzle.of(toppings: [Topping], orders: [Order], hidden_cuts: [Cut]) -> Puzzle? {
+  claim (result is not none)
+    == (1 <= hidden_cuts.size <= max_cuts
+      and hidden_cuts.all_distinct(cut => cut)
+      and every cut in hidden_cuts {
+        every topping in toppings { not cut.touches(topping.center) }
+      }
+      and can_serve_everyone(orders, tally_pieces(toppings, hidden_cuts)))
+  claim if result is some(made) {
+    made.toppings == toppings and made.orders == orders and made.hidden_cuts == hidden_cuts
+  }
+
   if not 1 <= hidden_cuts.size <= max_cuts { return none }
   if not are_clean(hidden_cuts, toppings) { return none }
   if not serves_everyone(hidden_cuts, toppings, orders) { return none }
