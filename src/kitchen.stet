@@ -1,10 +1,15 @@
 // Makes new pancakes. It hides some cuts, scatters toppings around them, and then has each guest
 // describe one of the pieces.
+part proofs/kitchen
+
 import random { Rng }
 import ./geometry { Cut, Point, middle, notch_count }
 import ./orders { Order, Wish }
-import ./pieces { Kind, Piece, Tally, Topping, max_cuts, piece_at, piece_count, tally_pieces }
-import ./puzzle { Puzzle }
+import ./pieces {
+  Kind, Piece, Tally, Topping, lying_on, max_cuts, piece_at, piece_count, tally_pieces,
+}
+import ./puzzle { Puzzle, can_serve_everyone }
+import ./serving { Plate, is_fair, served }
 
 pub type Level = Int where it >= 1
 
@@ -33,8 +38,20 @@ const most_toppings_on_a_piece = 5
 // A piece with room for fewer toppings than this is too small to offer a guest.
 const smallest_helping = 5
 
+spec fn toppings_on(toppings: [Topping], cuts: [Cut], piece: Int) -> Int {
+  toppings.count(topping => piece_at(cuts, topping.center) == piece)
+}
+
 // The same seed and level always give the same pancake.
 pub fn cook(seed: Int, level: Level) -> Puzzle {
+  // The matching recurses, but no deeper than there are guests.
+  claim never panics except ["deep recursion"]
+  claim if level == 1 { result.hidden_cuts.size == 1 and result.orders.size == 2 }
+  claim if level >= 7 { result.hidden_cuts.size == 4 and result.orders.size == 8 }
+
+  // Orders stay short enough to read.
+  claim every piece: Piece { toppings_on(result.toppings, result.hidden_cuts, piece) <= 5 }
+
   recipe = recipe_for(level)
   var rng = random.stream(seed, level)
   loop {
@@ -46,13 +63,26 @@ pub fn cook(seed: Int, level: Level) -> Puzzle {
 
     toppings = scatter(recipe.toppings, cuts, spots, helpings, edit rng)
     tallies = tally_pieces(toppings, cuts)
+    prove every piece in helpings {
+      tallies[piece].total() == toppings_on(toppings, cuts, piece)
+    } by {
+      kinds_add_up(toppings, cuts, piece)
+      prove tallies[piece].count(:berry) == lying_on(toppings, cuts, piece, :berry)
+      prove tallies[piece].count(:nut) == lying_on(toppings, cuts, piece, :nut)
+      prove tallies[piece].count(:butter) == lying_on(toppings, cuts, piece, :butter)
+    }
+
     orders = helpings.map(piece => order_for(tallies[piece], edit rng))
+    prove every guest in 0..orders.size { orders[guest].accepts(tallies[helpings[guest]]) }
+    proof helpings_serve_everyone(orders, tallies, helpings, helpings.map(piece => some(piece)))
     return Puzzle.of(toppings, orders, cuts) else panic("the hidden cuts don't solve the pancake")
   }
 }
 
 // Each cut spans at least a quarter of the rim, so that it does more than trim the edge.
 fn hide_cuts(count: Size, edit rng: Rng) -> List<Cut> {
+  claim result.size == count and result.all_distinct(cut => cut)
+
   var cuts = List<Cut>()
   while cuts.size < count {
     start = rng.below(notch_count)
@@ -65,6 +95,9 @@ fn hide_cuts(count: Size, edit rng: Rng) -> List<Cut> {
 
 // Returns every place where a topping could go.
 fn spots_clear_of(cuts: [Cut]) -> List<Point> {
+  claim result.size <= 33 * 17
+  claim every spot in result { is_clear_spot(cuts, spot) }
+
   columns = farthest_topping / grid_width
   rows = farthest_topping / grid_height
   var spots = List<Point>()
@@ -80,11 +113,30 @@ fn spots_clear_of(cuts: [Cut]) -> List<Point> {
 }
 
 fn large_pieces(cuts: [Cut], spots: [Point]) -> List<Piece> {
+  require cuts.size <= max_cuts
+
+  claim result.all_distinct(piece => piece)
+  claim every piece in result {
+    any spot in spots { piece_at(cuts, spot) == piece }
+  }
+
   var room = [0; piece_count]
-  for spot in spots { room[piece_at(cuts, spot)] += 1 }
+  for index, spot in spots {
+    invariant every piece in 0..piece_count {
+      0 <= room[piece] <= index
+        and if room[piece] > 0 {
+          any other in spots { piece_at(cuts, other) == piece }
+        }
+    }
+
+    room[piece_at(cuts, spot)] += 1
+  }
 
   var large = List<Piece>()
   for piece in 0..piece_count {
+    invariant every done in large { done < piece and room[done] > 0 }
+    invariant large.all_distinct(done => done)
+
     if room[piece] >= smallest_helping { large.push(piece) }
   }
 
@@ -99,11 +151,34 @@ fn scatter(
   helpings: [Piece],
   edit rng: Rng,
 ) -> List<Topping> {
+  require cuts.size <= max_cuts
+  proved require helpings.all_distinct(piece => piece)
+  proved require every spot in spots { is_clear_spot(cuts, spot) }
+  proved require every piece in helpings {
+    any spot in spots { piece_at(cuts, spot) == piece }
+  }
+
+  claim never panics
+  claim result.size <= max(count, helpings.size)
+  claim every topping in result { is_clear_spot(cuts, topping.center) }
+  claim every piece in helpings { toppings_on(result, cuts, piece) >= 1 }
+  claim every piece: Piece { toppings_on(result, cuts, piece) <= most_toppings_on_a_piece }
+
   var centers = helpings.map(piece => {
     spots.first_where(spot => piece_at(cuts, spot) == piece) else panic("a helping has no room")
   })
 
+  prove every index in 0..centers.size { piece_at(cuts, centers[index]) == helpings[index] }
+  prove every piece: Piece { centers_on(centers, cuts, piece) == Int(helpings.has(piece)) } by {
+    one_center_each(centers, cuts, helpings, piece)
+  }
+
   for spot in spots {
+    invariant centers.size <= max(count, helpings.size)
+    invariant every center in centers { is_clear_spot(cuts, center) }
+    invariant every piece in helpings { centers_on(centers, cuts, piece) >= 1 }
+    invariant every piece: Piece { centers_on(centers, cuts, piece) <= most_toppings_on_a_piece }
+
     if centers.size >= count { break }
     is_crowded =
       centers.any(center => center.squared_distance(spot) < topping_spacing * topping_spacing)
@@ -112,15 +187,31 @@ fn scatter(
   }
 
   // The kinds are dealt in turn, so that every pancake has some of each.
+  spec placed = centers
   rng.shuffle(edit centers)
-  List.filled_by(centers.size, index => Topping {
+  prove every center in centers { is_clear_spot(cuts, center) }
+  toppings = List.filled_by(centers.size, index => Topping {
     kind: Kind.all[index % Kind.all.size],
     center: centers[index],
   })
+
+  prove every piece: Piece {
+    toppings_on(toppings, cuts, piece) == centers_on(placed, cuts, piece)
+  } by {
+    prove centers_on(centers, cuts, piece) == centers_on(placed, cuts, piece)
+    one_topping_each(toppings, centers, cuts, piece)
+  }
+
+  toppings
 }
 
 // Describes the piece exactly, except that most guests are easygoing about one kind of topping.
 fn order_for(tally: Tally, edit rng: Rng) -> Order {
+  proved require 0 < tally.total() <= most_toppings_on_a_piece
+
+  claim never panics
+  claim result.accepts(tally)
+
   easygoing_about = Kind.all.get(rng.below(Kind.all.size + 1))
   [berries, nuts, butter] = Kind.all.map(kind => {
     count = tally.count(kind)

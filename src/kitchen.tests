@@ -5,6 +5,7 @@ fn check_pancake(seed: Int, level: Level) {
   recipe = recipe_for(level)
   expect made.hidden_cuts.size == recipe.cuts and made.orders.size == recipe.guests
   expect Kind.all.all(kind => made.toppings.any(topping => topping.kind == kind))
+  expect tally_pieces(made.toppings, made.hidden_cuts).all(tally => tally.total() <= 5)
   for index, topping in made.toppings {
     for other in made.toppings[..index] {
       expect topping.center.squared_distance(other.center) > (2 * geometry.topping_radius).pow(2)

@@ -7,9 +7,11 @@ pub table Kind | one: Str | several: Str | named: Str {
   butter       | "butter" | "butter"     | "a pat of butter"
 }
 
+const farthest_center = pancake_radius - topping_radius
+
 // A topping lies wholly on the pancake, so a cut's line can only meet it between the two notches.
 pub data Topping { kind: Kind, center: Point }
-  where center.squared_distance(middle) <= (pancake_radius - topping_radius).pow(2)
+  where center.squared_distance(middle) <= farthest_center * farthest_center
 
 pub const max_cuts = 4
 
