@@ -74,6 +74,10 @@ fn Scene.pixels_in(self, column: Int, row: Int) -> (Pixel, Pixel) {
 }
 
 fn Scene.pixel_at(self, point: Point) -> Pixel {
+  claim if @is_bare(point) and result is :paper(color) {
+    color == palette.piece_color(piece_at(@game.cuts, point))
+  }
+
   if not is_within(point, middle, pancake_radius) { return :paper(:usual) }
   for topping in @game.puzzle.toppings {
     if is_within(point, topping.center, topping_radius) {
@@ -94,6 +98,25 @@ fn Scene.pixel_at(self, point: Point) -> Pixel {
   }
 
   :paper(palette.piece_color(piece_at(@game.cuts, point)))
+}
+
+// The point is on the pancake, and no topping covers it.
+spec fn Scene.is_bare(self, point: Point) -> Bool {
+  is_within(point, middle, pancake_radius) and every topping in @game.puzzle.toppings {
+    not is_within(point, topping.center, topping_radius)
+  }
+}
+
+// Wherever the pancake itself shows, two pixels have the same color exactly when no cut runs
+// between them.
+pub proof fn only_pieces_share_colors(scene: Scene, a: Point, b: Point) {
+  require scene.is_bare(a) and scene.pixel_at(a) is :paper(_)
+  require scene.is_bare(b) and scene.pixel_at(b) is :paper(_)
+
+  claim (scene.pixel_at(a) == scene.pixel_at(b))
+    == every cut in scene.game.cuts { cut.cuts_off(a) == cut.cuts_off(b) }
+
+  pieces.only_cuts_divide(scene.game.cuts, a, b)
 }
 
 fn is_within(point: Point, center: Point, radius: Int) -> Bool {

@@ -1,9 +1,19 @@
-import ./samples { across, sample_puzzle, upright }
+import ./samples { across, plain_game, sample_puzzle, upright }
+import ./screens { Dot, Scale, cells_of, distance, distance_to_cut, sides }
 
 fn drawn(game: Game, zoom: Zoom) -> Frame {
   var frame = Frame.new((zoom.columns(), zoom.rows()))
   draw(edit frame, game, Knife {}, zoom)
   frame
+}
+
+fn scale_of(frame: Frame, zoom: Zoom) -> Scale {
+  Scale { column: frame.columns / 2, row: frame.rows / 2, width: zoom.pixel }
+}
+
+fn dots_of(game: Game, zoom: Zoom) -> List<Dot> {
+  frame = drawn(game, zoom)
+  scale_of(frame, zoom).dots_of(cells_of(frame))
 }
 
 fn solved(seed: Int) -> Game {
@@ -38,6 +48,43 @@ test "each piece is painted in its own color" {
   for piece in 0..pieces.piece_count {
     expect runs.any(run => run.style.background == palette.piece_color(piece)) == (piece < 4)
   }
+}
+
+// Expects one color for each piece and one piece for each color, and returns how many there are.
+fn count_colors(game: Game, zoom: Zoom) -> Int {
+  var seen = List<(List<Bool>, Color)>()
+  for dot in dots_of(game, zoom) {
+    is_covered = distance(dot.point, middle) > 640.0
+      or game.puzzle.toppings.any(topping => distance(dot.point, topping.center) <= 40.0)
+      or game.cuts.any(cut => distance_to_cut(cut, dot.point).abs() <= F64(zoom.pixel / 2))
+    if not is_covered { seen.push_unique((sides(game.cuts, dot.point), dot.color)) }
+  }
+
+  for (piece, color) in seen {
+    expect seen.all(((other, other_color)) => (other == piece) == (other_color == color))
+  }
+
+  seen.size
+}
+
+test "eleven pieces have eleven colors" {
+  cuts = [Cut.between(0, 7), Cut.between(2, 11), Cut.between(4, 13), Cut.between(6, 14)]
+  var game = plain_game(cuts)
+  for cut in cuts { game.lay(cut) }
+  expect count_colors(game, :large) == 11
+}
+
+test "no two pieces share a color, whatever the cuts" (cuts: [Cut; 4], zoom: Zoom) {
+  var game = plain_game([upright, across, Cut.between(0, 1), Cut.between(1, 2)])
+  for cut in cuts {
+    if not game.cuts.has(cut) { game.lay(cut) }
+  }
+
+  expect count_colors(game, zoom) >= 1
+}
+
+test "nor do they among toppings and guests" {
+  expect count_colors(solved(each(0..5)), each(Zoom.all)) >= 8
 }
 
 test "a cut shows without color" {

@@ -52,6 +52,13 @@ pub proof fn only_cuts_divide(cuts: [Cut], a: Point, b: Point) {
     == every cut in cuts { cut.cuts_off(a) == cut.cuts_off(b) }
 }
 
+// One side of a new cut keeps its numbers, and with them its colors.
+pub proof fn one_side_keeps_its_pieces(before: [Cut], after: [Cut], cut: Cut, point: Point) {
+  require after == before + [cut] and after.size <= max_cuts and not cut.cuts_off(point)
+
+  claim piece_at(after, point) == piece_at(before, point)
+}
+
 // How many toppings of each kind lie on a piece.
 pub data Tally { berries: Size = 0, nuts: Size = 0, butter: Size = 0 }
 

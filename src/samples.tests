@@ -1,4 +1,5 @@
 // A small puzzle that tests can reason about by hand.
+import ./game { Game }
 import ./geometry { Cut, Point }
 import ./orders { Order }
 import ./pieces { Topping }
@@ -28,4 +29,9 @@ pub const sample_orders = [
 pub fn sample_puzzle() -> Puzzle {
   Puzzle.of(sample_toppings, sample_orders, [upright, across])
     else panic("the sample is unsolvable")
+}
+
+// A pancake with no toppings and no guests, on which any cut can be laid.
+pub fn plain_game(hidden_cuts: [Cut]) -> Game {
+  Game.new(Puzzle.of([], [], hidden_cuts) else panic("those cuts can't be hidden"))
 }
