@@ -78,6 +78,15 @@ fn Scene.pixel_at(self, point: Point) -> Pixel {
     color == palette.piece_color(piece_at(@game.cuts, point))
   }
 
+  // Only a cut that has been laid, or revealed, is drawn as one.
+  claim if result == :ink(palette.cut_color) {
+    any cut in @game.cuts { is_on_line(cut, @zoom, point) }
+  }
+
+  claim if result == :ink(palette.hint_color) {
+    any hint in @game.hints { is_on_line(hint, @zoom, point) }
+  }
+
   if not is_within(point, middle, pancake_radius) { return :paper(:usual) }
   for topping in @game.puzzle.toppings {
     if is_within(point, topping.center, topping_radius) {
@@ -117,6 +126,15 @@ pub proof fn only_pieces_share_colors(scene: Scene, a: Point, b: Point) {
     == every cut in scene.game.cuts { cut.cuts_off(a) == cut.cuts_off(b) }
 
   pieces.only_cuts_divide(scene.game.cuts, a, b)
+}
+
+// No pixel gives away a hidden cut, since it would be the same whatever they were.
+pub proof fn pixels_ignore_hidden_cuts(a: Scene, b: Scene, point: Point) {
+  require a.game.puzzle.toppings == b.game.puzzle.toppings
+  require a.game.cuts == b.game.cuts and a.game.hints == b.game.hints
+  require a.knife == b.knife and a.zoom == b.zoom
+
+  claim a.pixel_at(point) == b.pixel_at(point)
 }
 
 fn is_within(point: Point, center: Point, radius: Int) -> Bool {

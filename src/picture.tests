@@ -16,6 +16,10 @@ fn dots_of(game: Game, zoom: Zoom) -> List<Dot> {
   scale_of(frame, zoom).dots_of(cells_of(frame))
 }
 
+fn is_along(cut: Cut, dot: Dot, zoom: Zoom) -> Bool {
+  distance_to_cut(cut, dot.point).abs() <= F64(zoom.pixel / 2)
+}
+
 fn solved(seed: Int) -> Game {
   var game = Game.new(kitchen.cook(seed, 7))
   for cut in copy game.puzzle.hidden_cuts { game.lay(cut) }
@@ -56,7 +60,7 @@ fn count_colors(game: Game, zoom: Zoom) -> Int {
   for dot in dots_of(game, zoom) {
     is_covered = distance(dot.point, middle) > 640.0
       or game.puzzle.toppings.any(topping => distance(dot.point, topping.center) <= 40.0)
-      or game.cuts.any(cut => distance_to_cut(cut, dot.point).abs() <= F64(zoom.pixel / 2))
+      or game.cuts.any(cut => is_along(cut, dot, zoom))
     if not is_covered { seen.push_unique((sides(game.cuts, dot.point), dot.color)) }
   }
 
@@ -115,4 +119,24 @@ test "a hint is drawn until that cut is laid" {
   expect has_ink(game, palette.hint_color)
   game.lay(upright)
   expect not has_ink(game, palette.hint_color)
+}
+
+test "each hint draws one more cut, and only that one" {
+  zoom = each(Zoom.all)
+  var game = Game.new(kitchen.cook(each(0..5), 7))
+  for shown in 1..=4 {
+    _ = game.reveal_hint()
+    dashes = dots_of(game, zoom).filter(dot => dot.color == palette.hint_color)
+    expect dashes.all(dot => game.hints.any(hint => is_along(hint, dot, zoom)))
+
+    // A cut is drawn if it has several dashes that no other hint accounts for.
+    drawn_cuts = game.puzzle.hidden_cuts.filter(cut => {
+      others = game.hints.filter(hint => hint != cut)
+      dashes.count(
+        dot => is_along(cut, dot, zoom) and not others.any(other => is_along(other, dot, zoom))
+      ) >= 5
+    })
+
+    expect drawn_cuts.size == shown and drawn_cuts.all(cut => game.hints.has(cut))
+  }
 }

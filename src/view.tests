@@ -1,5 +1,7 @@
 // A Session runs the view with no terminal.
+import extra/tui
 import ./game { Game }
+import ./geometry { Cut }
 import ./puzzle
 import ./samples { across, sample_orders, sample_puzzle, sample_toppings, upright }
 
@@ -8,11 +10,19 @@ const right = "\x1b[C"
 
 fn sample_app() -> App { App { seed: 0, level: 2, game: Game.new(sample_puzzle()) } }
 
-// Returns the text on the screen after these keys are typed.
-fn type_keys(edit app: App, keys: Str, size: (Int, Int) = (80, 24)) -> Text {
+// The smallest screen for each size of picture.
+const small_screen = (80, 24)
+const large_screen = (116, 44)
+
+fn frame_after(edit app: App, keys: Str, size: (Int, Int)) -> tui.Frame {
   var session = ui.Session.new(size)
   session.send_keys(keys, uses_alt: false)
-  session.render((edit provider) => with ui.View = edit provider { show(edit app) }).text()
+  session.render((edit provider) => with ui.View = edit provider { show(edit app) })
+}
+
+// Returns the text on the screen after these keys are typed.
+fn type_keys(edit app: App, keys: Str, size: (Int, Int) = small_screen) -> Text {
+  frame_after(edit app, keys, size).text()
 }
 
 fn screen_after(keys: Str) -> Text {
@@ -20,7 +30,7 @@ fn screen_after(keys: Str) -> Text {
   type_keys(edit app, keys)
 }
 
-fn cuts_after(keys: Str) -> List<geometry.Cut> {
+fn cuts_after(keys: Str) -> List<Cut> {
   var app = sample_app()
   _ = type_keys(edit app, keys)
   app.game.cuts
@@ -136,6 +146,20 @@ test "each ? shows one more hidden cut, which stays on the screen" {
   expect screen_after("??{right}").contains("hints A-I E-M") and cuts_after("??") == []
   expect screen_after("???").contains("That's every hint.")
   expect screen_after("ai??").contains("your cut A-I is one of the chef's.")
+}
+
+// The sample's toppings and orders, with two more hidden cuts that serve nobody.
+fn app_hiding(extra_cuts: [Cut]) -> App {
+  made = puzzle.Puzzle.of(sample_toppings, sample_orders, [upright, across] + extra_cuts)
+  App { seed: 0, level: 7, game: Game.new(made else panic("it's unsolvable")) }
+}
+
+test "nothing on the screen depends on a cut that's still hidden" {
+  var one = app_hiding([Cut.between(0, 2), Cut.between(6, 8)])
+  var other = app_hiding([Cut.between(12, 14), Cut.between(8, 10)])
+  keys = each("", "?", "??") + each("", "a", "i", "ac", "ik", "a{right}{right}", "aiem")
+  size = each(small_screen, large_screen)
+  expect frame_after(edit one, keys, size).runs() == frame_after(edit other, keys, size).runs()
 }
 
 test "the help fits the screen, and no cut is laid behind it" {
