@@ -1,9 +1,12 @@
 // A Session runs the view with no terminal.
 import extra/tui
 import ./game { Game }
-import ./geometry { Cut }
+import ./geometry { Cut, Point, middle }
 import ./puzzle
-import ./samples { across, sample_orders, sample_puzzle, sample_toppings, upright }
+import ./samples { across, plain_game, sample_orders, sample_puzzle, sample_toppings, upright }
+import ./screens { Cell, Scale, cells_of, distance, distance_to_line }
+import ./palette
+import ./pieces
 
 const left = "\x1b[D"
 const right = "\x1b[C"
@@ -25,6 +28,34 @@ fn type_keys(edit app: App, keys: Str, size: (Int, Int) = small_screen) -> Text 
   frame_after(edit app, keys, size).text()
 }
 
+// The part of a screen that's left of the list, and between the title and the status.
+data Pancake { cells: List<Cell>, scale: Scale }
+
+fn pancake_on(frame: tui.Frame) -> Pancake {
+  (columns, rows) = (frame.columns - order_list.width - 1, frame.rows - rows_of_text)
+  Pancake {
+    cells: cells_of(frame).filter(cell => cell.column < columns and 1 <= cell.row <= rows),
+    scale: Scale {
+      column: columns / 2,
+      row: 1 + rows / 2,
+      width: if frame.columns == large_screen.0 { 18 } else { 36 },
+    },
+  }
+}
+
+fn Pancake.places_of(self, symbol: Char) -> List<Point> {
+  @cells.filter(cell => cell.symbol == symbol).map(cell => @scale.center_of(cell))
+}
+
+// Returns the point of the rim that's nearest to this letter.
+fn Pancake.rim_beside(self, letter: Char) -> Point {
+  [place] = @places_of(letter) else panic("{letter} isn't drawn once")
+  reach = distance(place, middle).to_int_clamped(1, 1000)
+  Point { x: place.x * 676 / reach, y: place.y * 676 / reach }
+}
+
+const letters = "ABCDEFGHIJKLMNOP"
+
 fn screen_after(keys: Str) -> Text {
   var app = sample_app()
   type_keys(edit app, keys)
@@ -38,6 +69,54 @@ fn cuts_after(keys: Str) -> List<Cut> {
 
 test "two letters lay a cut, in either order and either case" {
   expect cuts_after(each("ai", "ia", "AI")) == [upright]
+}
+
+test "the letters run clockwise from the top" {
+  var app = sample_app()
+  pancake = pancake_on(frame_after(edit app, "", each(small_screen, large_screen)))
+  for index, letter in letters.char_list() {
+    place = pancake.rim_beside(letter)
+    degrees = F64(place.x).atan2(F64(-place.y)).to_degrees()
+    expect ((if degrees < 0.0 { degrees + 360.0 } else { degrees }) - 22.5 * F64(index)).abs() < 4.0
+  }
+}
+
+test "a cut is drawn between the two letters that were typed, and listed by them" {
+  size = each(small_screen, large_screen)
+  first = each(0..15)
+  for second in first + 1..16 {
+    (from, to) = (letters.char_list()[first], letters.char_list()[second])
+    var app = App { seed: 0, level: 1, game: plain_game([upright]) }
+    frame = frame_after(edit app, "{from}{to}", size)
+    expect frame.text().contains("Cuts  {from}-{to}")
+
+    // The notches are over seven small pixels apart, so no other cut comes this close.
+    pancake = pancake_on(frame)
+    slack = F64(2 * pancake.scale.width)
+    (start, end) = (pancake.rim_beside(from), pancake.rim_beside(to))
+    line = pancake.scale.dots_of(pancake.cells).filter(dot => dot.color == palette.cut_color)
+    expect line.all(dot => distance_to_line(start, end, dot.point).abs() <= slack)
+    expect [start, end].all(notch => line.any(dot => distance(dot.point, notch) <= slack))
+  }
+}
+
+test "each topping's symbol is drawn just where it lies" {
+  var app = App.new(each(0..5), 7)
+  pancake = pancake_on(frame_after(edit app, "", each(small_screen, large_screen)))
+  for (kind, symbol) in [(pieces.Kind.berry, '●'), (:nut, '▲'), (:butter, '■')] {
+    centers = app.game.puzzle.toppings
+      .filter(topping => topping.kind == kind)
+      .map(topping => topping.center)
+    expect pancake.places_of(symbol) == centers.sorted_by(center => (center.y, center.x))
+  }
+}
+
+test "the right arrow moves clockwise, and the left one back" {
+  (keys, letter) = each(("", 'A'), (right, 'B'), (left, 'P'), ("pp{right}", 'A'))
+  var app = sample_app()
+  marked =
+    pancake_on(frame_after(edit app, keys, small_screen)).cells.filter(cell => cell.style.reverse)
+  expect marked.map(cell => cell.symbol) == [letter]
 }
 
 test "the arrows go around the rim, and Space or Enter picks" {
