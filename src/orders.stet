@@ -47,6 +47,19 @@ pub fn Order.accepts(self, tally: Tally) -> Bool {
 
 // Returns the wish as a guest would say it, or none if they wouldn't mention it.
 pub fn Wish.in_words(self, kind: Kind) -> Text? {
+  // The words name the number that the guest goes by, with a plus if more will do.
+  claim (result is none) == (self is :any_amount)
+  claim if result is some(words) and self is :at_least(fewest) {
+    words.bytes == signed_decimal(fewest) + "+ ".bytes + kind.several.bytes
+  }
+
+  claim if result is some(words) and self is :exactly(wanted) {
+    words.bytes
+      == (if wanted == 0 { "no".bytes } else { decimal_with_commas(wanted) })
+        + " ".bytes
+        + (if wanted == 1 { kind.one } else { kind.several }).bytes
+  }
+
   match self {
     :exactly(0) => "no {kind.several}"
     :exactly(wanted) => wanted.with_noun(kind.one, kind.several)

@@ -15,5 +15,6 @@ test "wishes read as a guest would say them" {
   expect Kind.all.filter_map(kind => fussy.wish(kind).in_words(kind))
     == ["2 berries", "no nuts", "1+ butter"]
   expect Wish.exactly(1).in_words(:berry) == "1 berry"
+  expect Wish.at_least(2).in_words(:nut) == "2+ nuts"
   expect Wish.any_amount.in_words(:nut) is none
 }

@@ -6,7 +6,7 @@ import ./puzzle
 import ./samples { across, plain_game, sample_orders, sample_puzzle, sample_toppings, upright }
 import ./screens { Cell, Scale, cells_of, distance, distance_to_line }
 import ./palette
-import ./pieces
+import ./pieces { Kind, Tally }
 
 const left = "\x1b[D"
 const right = "\x1b[C"
@@ -103,7 +103,7 @@ test "a cut is drawn between the two letters that were typed, and listed by them
 test "each topping's symbol is drawn just where it lies" {
   var app = App.new(each(0..5), 7)
   pancake = pancake_on(frame_after(edit app, "", each(small_screen, large_screen)))
-  for (kind, symbol) in [(pieces.Kind.berry, '●'), (:nut, '▲'), (:butter, '■')] {
+  for (kind, symbol) in [(Kind.berry, '●'), (:nut, '▲'), (:butter, '■')] {
     centers = app.game.puzzle.toppings
       .filter(topping => topping.kind == kind)
       .map(topping => topping.center)
@@ -192,6 +192,61 @@ test "the list shows each order, and what a served guest has" {
   expect screen.contains("1+ berries, no nuts, no butter")
     and screen.contains("no berries, 1 butter")
   expect screen.count("✓ ●▲") == 1 and screen.count("is waiting") == 2
+}
+
+// A guest's two rows in the list.
+data Listing { title: List<Cell>, order: Text }
+
+fn text_of(cells: [Cell]) -> Text { cells.map(cell => "{cell.symbol}").join("") }
+
+fn listings_on(frame: tui.Frame) -> List<Listing> {
+  cells = cells_of(frame).filter(cell => cell.column >= frame.columns - order_list.width)
+  rows = List.filled_by(frame.rows, row => cells.filter(cell => cell.row == row))
+  var listings = List<Listing>()
+  for row in 1..frame.rows - 2 {
+    if text_of(rows[row]).starts_with(" {listings.size + 1} ") {
+      listings.push(Listing { title: rows[row], order: text_of(rows[row + 1]).trim() })
+    }
+  }
+
+  listings
+}
+
+// Reads an order such as "2+ berries, no nuts" as README.md explains it.
+fn words_allow(order: Str, tally: Tally) -> Bool {
+  order.split(',').all(wish => {
+    [amount, noun] = wish.words().list() else panic("can't read {wish}")
+    count = match noun {
+      "berry" | "berries" => tally.berries
+      "nut" | "nuts" => tally.nuts
+      "butter" => tally.butter
+      else => panic("{noun} isn't a topping")
+    }
+
+    number = if amount == "no" {
+      0
+    } else {
+      amount.trim_suffix("+").to_int() else panic("can't read {amount}")
+    }
+
+    if amount.ends_with("+") { count >= number } else { count == number }
+  })
+}
+
+test "each guest accepts just the pieces that their listed order describes" {
+  var app = App.new(each(0..8), each(1, 4, 7))
+  listings = listings_on(frame_after(edit app, "", small_screen))
+  expect listings.size == app.game.puzzle.orders.size
+  for guest, order in app.game.puzzle.orders {
+    for berries in 0..=6 {
+      for nuts in 0..=6 {
+        for butter in 0..=6 {
+          tally = Tally { berries, nuts, butter }
+          expect order.accepts(tally) == words_allow(listings[guest].order, tally)
+        }
+      }
+    }
+  }
 }
 
 test "a guest is told when the only piece for them has gone to someone else" {
