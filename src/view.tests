@@ -4,7 +4,7 @@ import ./game { Game }
 import ./geometry { Cut, Point, middle }
 import ./puzzle
 import ./samples { across, plain_game, sample_orders, sample_puzzle, sample_toppings, upright }
-import ./screens { Cell, Scale, cells_of, distance, distance_to_line }
+import ./screens { Cell, Scale, cells_of, distance, distance_to_cut, distance_to_line, sides }
 import ./palette
 import ./pieces { Kind, Tally }
 
@@ -258,6 +258,73 @@ test "a guest is told when the only piece for them has gone to someone else" {
 test "a served guest's number is written on their piece" {
   pancake = screen_after("aiem").lines()[1..22].map(line => copy line.char_list().first_items(45))
   expect "123".chars.all(number => pancake.count(line => line.has(number)) == 1)
+}
+
+fn count_symbols(cells: [Cell]) -> Tally {
+  Tally {
+    berries: cells.count(cell => cell.symbol == '●'),
+    nuts: cells.count(cell => cell.symbol == '▲'),
+    butter: cells.count(cell => cell.symbol == '■'),
+  }
+}
+
+// The cell is well away from the rim, the cuts and the toppings.
+fn has_room(game: Game, point: Point) -> Bool {
+  distance(point, middle) < 600.0
+    and game.cuts.all(cut => distance_to_cut(cut, point).abs() > 60.0)
+    and game.puzzle.toppings.all(topping => distance(point, topping.center) > 60.0)
+}
+
+// Expects the list and the picture to agree on each guest's piece.
+fn check_guests(edit app: App, size: (Int, Int)) {
+  frame = frame_after(edit app, "", size)
+  (pancake, listings) = (pancake_on(frame), listings_on(frame))
+  plates = app.game.service().plates
+  expect frame.text().contains("{plates.count(plate => plate is not none)} of {plates.size} guests")
+  for guest, plate in plates {
+    listing = listings[guest]
+    name = listing.title[3]
+    numbers = pancake.cells.filter(cell => "{cell.symbol}" == "{guest + 1}")
+    expect text_of(listing.title).contains("✓") == (plate is not none)
+    piece = plate else {
+      expect numbers == [] and name.style.background == :usual
+      continue
+    }
+
+    // A piece's number has a bit for each cut, which is set on the cut's negative side.
+    wanted_sides = List.filled_by(app.game.cuts.size, index => (piece >> index) % 2 == 0)
+    cells = pancake.cells.filter(cell => {
+      point = pancake.scale.center_of(cell)
+      distance(point, middle) < 676.0 and sides(app.game.cuts, point) == wanted_sides
+    })
+
+    expect words_allow(listing.order, count_symbols(cells))
+    expect count_symbols(listing.title) == count_symbols(cells)
+    expect numbers.size <= 1 and numbers.all(number => cells.has(number))
+    expect numbers.all(number => number.style.background == name.style.background)
+
+    roomy = cells.filter(cell => has_room(app.game, pancake.scale.center_of(cell)))
+    expect roomy.all(cell => cell.style.background == name.style.background)
+    expect roomy.is_empty() or numbers.size == 1
+  }
+}
+
+test "a served guest's number, color and toppings are those of their own piece" {
+  var app = App.new(each(0..6), each(3, 7))
+  size = each(small_screen, large_screen)
+  for cut in copy app.game.puzzle.hidden_cuts {
+    app.game.lay(cut)
+    check_guests(edit app, size)
+  }
+}
+
+test "so they are after any cuts" (seed: Int, cuts: [Cut; 16], is_large: Bool) {
+  var app = App.new(seed, 1 + seed.floor_mod(7))
+  for cut in cuts {
+    app.game.lay(cut) catch _ {}
+  }
+
+  check_guests(edit app, if is_large { large_screen } else { small_screen })
 }
 
 test "nothing is cut short on the smallest screen" {
