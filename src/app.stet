@@ -42,8 +42,25 @@ pub fn App.cancel(edit self) {
   @knife.cancel()
 }
 
+spec fn cuts_after_picking(game: Game, cut: Cut) -> [Cut] {
+  if game.cuts.has(cut) { return game.cuts.filter(other => other != cut) }
+  is_clear = every topping in game.puzzle.toppings { not cut.touches(topping.center) }
+  if is_clear and game.cuts.size < game.puzzle.hidden_cuts.size {
+    game.cuts + [cut]
+  } else {
+    game.cuts
+  }
+}
+
 // The second notch of a pair lays that cut, or lifts it if it's already there.
 pub fn App.pick(edit self, notch: Notch) {
+  claim @game.puzzle == old @game.puzzle and @game.hints == old @game.hints
+  claim if old @knife.start is some(start) and start != notch {
+    @game.cuts == cuts_after_picking(old @game, Cut.between(start, notch))
+  } else {
+    @game.cuts == old @game.cuts
+  }
+
   @notice = none
   cut = @knife.pick(notch) else return
   if @game.cuts.has(cut) { return @lift(cut) }
@@ -68,6 +85,12 @@ pub fn App.undo(edit self) {
 }
 
 pub fn App.ask_for_hint(edit self) {
+  claim (old @game.hints).is_prefix_of(@game.hints)
+  claim @game.hints.size
+    == (old @game.hints).size
+      + Int(any cut in @game.puzzle.hidden_cuts { not (old @game.hints).has(cut) })
+  claim @game.cuts == old @game.cuts and @game.puzzle == old @game.puzzle
+
   @knife.cancel()
   @notice = if @game.reveal_hint() is some(hint) { :hinted(hint) } else { :no_more_hints }
 }

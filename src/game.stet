@@ -80,6 +80,10 @@ pub fn Game.reveal_hint(edit self) -> Cut? {
     @hints == old @hints
   }
 
+  claim if result is some(hint) and @cuts.has(hint) {
+    every cut in @puzzle.hidden_cuts { @cuts.has(cut) or (old @hints).has(cut) }
+  }
+
   claim @cuts == old @cuts and @puzzle == old @puzzle
 
   secrets = @puzzle.hidden_cuts.filter(cut => not @hints.has(cut))

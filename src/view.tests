@@ -133,6 +133,21 @@ test "a cut through a topping is refused, until the next key" {
   expect cuts_after("ckai") == [upright] and not screen_after("cka").contains("would go through")
 }
 
+fn shows_ink(keys: Str, color: tui.Color) -> Bool {
+  var app = sample_app()
+  pancake = pancake_on(frame_after(edit app, keys, small_screen))
+  pancake.scale.dots_of(pancake.cells).any(dot => dot.color == color)
+}
+
+test "a refused cut stays in sight until the next move, in red if a topping was in its way" {
+  expect shows_ink("ck", palette.blocked_color) and not shows_ink("ck", palette.aim_color)
+  expect shows_ink("aiabem", palette.aim_color) and not shows_ink("aiabem", palette.blocked_color)
+
+  move = each("a", " ", left, "\x1b", "u", "?")
+  expect not shows_ink("ck{move}", palette.blocked_color)
+  expect not shows_ink("aiabem{move}", palette.aim_color)
+}
+
 test "a cut too many is refused" {
   expect cuts_after("aiabem").size == 2 and screen_after("aiabem").contains("No cuts left.")
   expect screen_after("aiab").contains("Someone is still hungry.")
