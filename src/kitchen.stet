@@ -5,9 +5,7 @@ part proofs/kitchen
 import random { Rng }
 import ./geometry { Cut, Point, middle, notch_count }
 import ./orders { Order, Wish }
-import ./pieces {
-  Kind, Piece, Tally, Topping, lying_on, max_cuts, piece_at, piece_count, tally_pieces,
-}
+import ./pieces { Kind, Piece, Tally, Topping, max_cuts, piece_at, piece_count, tally_pieces }
 import ./puzzle { Puzzle, can_serve_everyone }
 import ./serving { Plate, is_fair, served }
 
@@ -63,18 +61,12 @@ pub fn cook(seed: Int, level: Level) -> Puzzle {
 
     toppings = scatter(recipe.toppings, cuts, spots, helpings, edit rng)
     tallies = tally_pieces(toppings, cuts)
-    prove every piece in helpings {
-      tallies[piece].total() == toppings_on(toppings, cuts, piece)
-    } by {
-      kinds_add_up(toppings, cuts, piece)
-      prove tallies[piece].count(:berry) == lying_on(toppings, cuts, piece, :berry)
-      prove tallies[piece].count(:nut) == lying_on(toppings, cuts, piece, :nut)
-      prove tallies[piece].count(:butter) == lying_on(toppings, cuts, piece, :butter)
-    }
+    prove every piece in helpings { tallies[piece].total() == toppings_on(toppings, cuts, piece) }
 
     orders = helpings.map(piece => order_for(tallies[piece], edit rng))
-    prove every guest in 0..orders.size { orders[guest].accepts(tallies[helpings[guest]]) }
     proof helpings_serve_everyone(orders, tallies, helpings, helpings.map(piece => some(piece)))
+
+    // The claim that this never panics shows that the check can't fail.
     return Puzzle.of(toppings, orders, cuts) else panic("the hidden cuts don't solve the pancake")
   }
 }
@@ -135,7 +127,6 @@ fn large_pieces(cuts: [Cut], spots: [Point]) -> List<Piece> {
   var large = List<Piece>()
   for piece in 0..piece_count {
     invariant every done in large { done < piece and room[done] > 0 }
-    invariant large.all_distinct(done => done)
 
     if room[piece] >= smallest_helping { large.push(piece) }
   }

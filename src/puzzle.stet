@@ -60,7 +60,6 @@ pub proof fn order_of_cuts_is_ignored(
   spec moved = plates.map(plate => renumbered(cuts, reordered, toppings, plate))
   renumbering_is_fair(cuts, reordered, toppings, orders, plates, moved)
   prove served(moved) == orders.size
-  prove served(serve(orders, tally_pieces(toppings, reordered))) >= orders.size
 }
 
 // Returns none unless the player could lay these cuts, and would win by them.

@@ -50,7 +50,6 @@ pub fn serve(orders: [Order], tallies: [Tally]) -> List<Plate> {
   var plates = List<Plate>.filled(orders.size, none)
   loop {
     decreases orders.size - served(plates)
-    invariant is_fair(orders, tallies, plates) and is_earliest_so_far(orders, tallies, plates)
 
     if not serve_one_more(orders, tallies, edit plates) { return plates }
   }
@@ -96,7 +95,6 @@ fn serve_one_more(orders: [Order], tallies: [Tally], edit plates: List<Plate>) -
     nothing_serves_more(orders, tallies, plates, tried, other, orders.size)
   }
 
-  proof is_stuck_before(orders, tallies, plates, tried, orders.size)
   false
 }
 

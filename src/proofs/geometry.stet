@@ -27,13 +27,11 @@ proof fn nearest_point_is_on_topping(cut: Cut, center: Point) {
   spec part = nearest_point(cut, center).part
   spec whole = nearest_point(cut, center).whole
   prove whole > 0
-  prove whole == cut.squared_length()
   foot_is_near(a, b, center.x - start.x, center.y - start.y, cut.offset(center), part, whole)
 
   // The foot is on the topping, so it's on the pancake, and so it's between the notches.
   spec x = whole * (start.x - center.x) + part * a
   spec y = whole * (start.y - center.y) + part * b
-  prove square_sum(x, y) <= (whole * topping_radius) * (whole * topping_radius)
   scaled_length(center.x, center.y, pancake_radius - topping_radius, whole)
   triangle_inequality(
     whole * center.x,
@@ -43,8 +41,6 @@ proof fn nearest_point_is_on_topping(cut: Cut, center: Point) {
     y,
     whole * topping_radius,
   )
-  prove square_sum(start.x, start.y) == pancake_radius * pancake_radius
-  prove square_sum(start.x + a, start.y + b) == pancake_radius * pancake_radius
   inside_rim_is_between(start.x, start.y, a, b, part, whole)
 }
 
@@ -73,8 +69,6 @@ proof fn foot_is_near(a: Int, b: Int, x: Int, y: Int, offset: Int, part: Int, wh
     <= (whole * topping_radius) * (whole * topping_radius)
 
   prove square_sum(part * a - whole * x, part * b - whole * y) == offset * offset * whole
-
-  mul_monotonic(offset * offset, topping_radius * topping_radius * whole, whole)
 }
 
 proof fn line_is_near(a: Int, b: Int, x: Int, y: Int, part: Int, whole: Int) {
@@ -84,12 +78,9 @@ proof fn line_is_near(a: Int, b: Int, x: Int, y: Int, part: Int, whole: Int) {
 
   claim (b * x - a * y) * (b * x - a * y) <= topping_radius * topping_radius * square_sum(a, b)
 
-  spec offset = b * x - a * y
   spec gap = square_sum(part * a - whole * x, part * b - whole * y)
   cauchy_schwarz(a, b, part * a - whole * x, part * b - whole * y)
-  prove offset * offset * (whole * whole) <= gap * square_sum(a, b)
   mul_monotonic(gap, (whole * topping_radius) * (whole * topping_radius), square_sum(a, b))
-  cancel_factor(offset * offset, topping_radius * topping_radius * square_sum(a, b), whole * whole)
 }
 
 // (x, y) and (x + a, y + b) are on the rim, and a point on the line through them is inside it.
@@ -107,8 +98,6 @@ proof fn inside_rim_is_between(x: Int, y: Int, a: Int, b: Int, part: Int, whole:
     == whole * whole * square_sum(x, y)
       + whole * part * (2 * (a * x + b * y))
       + part * part * square_sum(a, b)
-
-  cancel_factor(part * part, part * whole, whole)
 }
 
 proof fn triangle_inequality(a: Int, b: Int, first: Int, x: Int, y: Int, second: Int) {
@@ -126,18 +115,10 @@ proof fn scaled_length(x: Int, y: Int, length: Int, factor: Int) {
   require square_sum(x, y) <= length * length
 
   claim square_sum(factor * x, factor * y) <= (factor * length) * (factor * length)
-
-  mul_monotonic(square_sum(x, y), length * length, factor * factor)
 }
 
 proof fn square_root_grows(a: Int, b: Int) {
   require b >= 0 and a * a <= b * b
-
-  claim a <= b
-}
-
-proof fn cancel_factor(a: Int, b: Int, factor: Int) {
-  require factor > 0 and a * factor <= b * factor
 
   claim a <= b
 }

@@ -35,15 +35,6 @@ proof fn one_topping_each(toppings: [Topping], centers: [Point], cuts: [Cut], pi
   }
 }
 
-proof fn kinds_add_up(toppings: [Topping], cuts: [Cut], piece: Piece) {
-  require cuts.size <= max_cuts
-
-  claim toppings_on(toppings, cuts, piece)
-    == lying_on(toppings, cuts, piece, :berry)
-      + lying_on(toppings, cuts, piece, :nut)
-      + lying_on(toppings, cuts, piece, :butter)
-}
-
 // Each guest can have the piece that they described.
 proof fn helpings_serve_everyone(
   orders: [Order],

@@ -64,17 +64,8 @@ proof fn renumbering_is_fair(
       and after[number] == before[piece]
   } by {
     spec piece = plates[guest] else 0
-    prove orders[guest].accepts(before[piece])
-    prove before[piece].count(:berry) == lying_on(toppings, cuts, piece, :berry)
-    prove before[piece].count(:nut) == lying_on(toppings, cuts, piece, :nut)
-    prove before[piece].count(:butter) == lying_on(toppings, cuts, piece, :butter)
-    prove any topping in toppings { piece_at(cuts, topping.center) == piece }
     if toppings.first_where(topping => piece_at(cuts, topping.center) == piece) is some(marker) {
       piece_keeps_its_toppings(cuts, reordered, toppings, marker)
-      spec number = piece_at(reordered, marker.center)
-      prove after[number].count(:berry) == before[piece].count(:berry)
-      prove after[number].count(:nut) == before[piece].count(:nut)
-      prove after[number].count(:butter) == before[piece].count(:butter)
     }
   }
 

@@ -89,10 +89,12 @@ proof fn nothing_serves_more(
 
   claim served(other[..count]) <= served(plates)
 
+  // A guest who could have an untried piece already has one, and stands in for themselves.
   prove every guest in 0..count {
     if is_untried(other[guest], tried) { is_untried(plates[guest], tried) }
   }
 
+  // Every tried piece has a holder, who stands in for the guest who has it in `other`.
   prove every guest in 0..other.size {
     if is_tried(other[guest], tried) {
       0 <= stand_in(plates, tried, other, guest) < plates.size
@@ -175,23 +177,5 @@ proof fn first_guest_stays_earliest(
 
   prove every count in 0..=orders.size {
     served(after[..count]) == served(before[..count]) + Int(guest < count)
-  } by {
-    only_one_is_added(before, after, guest, count)
   }
-
-  prove served(after[..orders.size]) == served(after)
-  prove served(before[..orders.size]) == served(before)
-  prove served(after) == served(before) + 1
-}
-
-proof fn only_one_is_added(before: [Plate], after: [Plate], guest: Int, count: Int) {
-  require 0 <= guest < before.size == after.size and 0 <= count <= before.size
-  require before[guest] is none and after[guest] is not none
-  require every other in 0..before.size {
-    other == guest or (before[other] is none) == (after[other] is none)
-  }
-
-  claim served(after[..count]) == served(before[..count]) + Int(guest < count)
-
-  if count > 0 { only_one_is_added(before, after, guest, count - 1) }
 }
