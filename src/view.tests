@@ -100,7 +100,7 @@ test "a cut is drawn between the two letters that were typed, and listed by them
   }
 }
 
-test "each topping's symbol is drawn just where it lies" {
+test "each topping's symbol is drawn just where it lies, in its kind's colors" {
   var app = App.new(each(0..5), 7)
   pancake = pancake_on(frame_after(edit app, "", each(small_screen, large_screen)))
   for (kind, symbol) in [(Kind.berry, '●'), (:nut, '▲'), (:butter, '■')] {
@@ -108,6 +108,9 @@ test "each topping's symbol is drawn just where it lies" {
       .filter(topping => topping.kind == kind)
       .map(topping => topping.center)
     expect pancake.places_of(symbol) == centers.sorted_by(center => (center.y, center.x))
+    expect pancake.cells.all(
+      cell => cell.symbol != symbol or cell.style == palette.topping_style(kind)
+    )
   }
 }
 
@@ -131,6 +134,22 @@ test "a half-picked cut can be canceled without losing the last one" {
 test "a cut through a topping is refused, until the next key" {
   expect cuts_after("ck") == [] and screen_after("ck").contains("C-K would go through a berry.")
   expect cuts_after("ckai") == [upright] and not screen_after("cka").contains("would go through")
+}
+
+test "a refusal names the kind of topping that's in the way" {
+  expect screen_after("en").contains("E-N would go through a nut.")
+  expect screen_after("ci").contains("C-I would go through a pat of butter.")
+}
+
+test "the green notches are just those that a cut can reach" {
+  var app = App.new(each(0..3), 7)
+  start = letters.char_list()[each(0..16)]
+  for cell in pancake_on(frame_after(edit app, "{start}", small_screen)).cells {
+    notch = letters.char_list().find(cell.symbol) else continue
+    var tried = copy app
+    tried.pick(geometry.Notch(notch))
+    expect (cell.style.color == :green) == (tried.game.cuts.size == 1)
+  }
 }
 
 fn shows_ink(keys: Str, color: tui.Color) -> Bool {
@@ -360,6 +379,7 @@ test "each ? shows one more hidden cut, which stays on the screen" {
   expect not screen_after("").contains("A-I")
   expect screen_after("?").contains("the chef cuts A-I.") and not screen_after("?").contains("E-M")
   expect screen_after("??{right}").contains("hints A-I E-M") and cuts_after("??") == []
+  expect screen_after("??").contains("the chef cuts E-M.")
   expect screen_after("???").contains("That's every hint.")
   expect screen_after("ai??").contains("your cut A-I is one of the chef's.")
 }
