@@ -149,6 +149,11 @@ fn extent(cut: Cut) -> (Int, Int) {
 
 // A line takes the nearest pixel in each row if it's steep, and in each column if it isn't.
 fn is_on_line(cut: Cut, zoom: Zoom, point: Point) -> Bool {
+  // It strays no more than half a pixel from the cut.
+  claim if result {
+    4 * cut.offset(point) * cut.offset(point) <= zoom.pixel * zoom.pixel * cut.squared_length()
+  }
+
   (width, height) = extent(cut)
   reach = zoom.pixel / 2 * max(width, height)
   -reach < cut.offset(point) <= reach
