@@ -26,21 +26,29 @@ Level 1 has one cut and two guests. From level 7 on, every pancake has four cuts
 
 ## What's proved
 - **Sides are exact.** They're worked out in whole numbers, and a cut that's accepted leaves every point of a topping on one side. Two points are on the same piece exactly when no cut runs between them, and each topping is counted once, on its own piece.
-- **A cut is laid exactly when** it touches no topping, is new, and is within the allowance. A refused cut changes nothing. That "touches" isn't wider than the topping is only tested, against a floating-point ruler.
-- **Serving is fair and the best possible.** A guest only gets a piece that meets their order, no piece goes to two guests, and no other assignment serves more. The search always ends, and the game is won exactly when everyone is served.
-- **Each hint is a hidden cut that wasn't shown before,** and hints run out only when all have been shown.
-- **The table of colors** gives no two pieces the same one. A terminal with fewer than 256 colors may show some alike.
+- **A cut is laid exactly when** it touches no topping, is new, and is within the allowance. It touches a topping exactly when some point between its notches is on that topping, and a refusal for that names one that it touches. A refused cut changes nothing.
+- **Picking a second notch** lays that cut by those rules, or lifts it if it's there. Lifting keeps the other cuts in order, and undo lifts the last. Which key and which letter stand for a notch is only tested.
+- **Serving is fair and the best possible.** A guest only gets a piece that meets their order, no piece goes to two guests, and no other assignment serves more. Nor does any serve more of the first guests in the list, however many you count. The search always ends, and the game is won exactly when everyone is served.
+- **Every new pancake can be solved.** Its hidden cuts touch no topping, serve every guest, and leave at most five toppings on a piece. Making one never panics, short of running out of stack or memory. It tries random cuts until they leave enough large pieces, and that it finishes is only tested.
+- **Each hint is a hidden cut that wasn't shown before,** and one that isn't laid if there is such a cut. Hints run out only when all have been shown. On an uncut pancake they can then be laid in any order, and they win.
+- **Each piece has its own color.** Wherever the bare pancake shows, two pixels have the same color exactly when no cut runs between them. That it shows wherever nothing covers it, and that the pixels reach the screen, is only tested. A terminal with fewer than 256 colors may show some alike.
+- **No pixel gives away a hidden cut,** and a hint's dashes are only drawn within half a pixel of a cut that was revealed. That the dashes do appear, and that the text gives nothing away, is only tested.
+- **A wish's words have its number,** with a plus just when more will do. Putting them beside the right guest is only tested.
 
-**Checked as each pancake is made:** its hidden cuts touch no topping and serve every guest.
+**Only tested,** besides what's named above:
+- That every pancake has some of each topping, and that toppings don't overlap.
+- The rest of the screen. The tests read it back at both sizes, for where the letters, cuts and toppings are, and for each served guest's number, color and toppings.
+- The other keys, the messages and the options.
 
-**Only tested:** that making a pancake always finishes and passes that check, that the hinted cuts win in any order, the drawing, the wording of orders, the keys and the options.
+Outside of making a pancake, overflow and indexes are checked as the program runs.
 
 ## The code
 | In src/ | What it has |
 |-|-|
 | geometry, pieces | Notches, cuts and sides; toppings, and what lies on each piece |
-| orders, serving | What guests want; the matching, whose argument is in proofs/serving |
+| orders, serving | What guests want; the matching |
 | puzzle, kitchen | A pancake that's known to be solvable; making new ones |
 | game | The player's cuts and hints |
 | app, knife, view | The interface's state, its keys and its layout |
 | picture, order_list, palette | Drawing the pancake and the orders |
+| proofs/ | The longer arguments, by the module that each is about |
