@@ -98,6 +98,12 @@ test "a cut shows without color" {
   expect lines[2..19].all(line => line[22] == '█')
 }
 
+test "a cut that just misses a topping isn't drawn as going under it" {
+  // This pancake's B-H runs down x = 260, and three of its toppings are at x = 216.
+  column = dots_of(solved(35), :large).filter(dot => dot.point.x == 252 and dot.point.y.abs() < 624)
+  expect not column.is_empty() and column.all(dot => dot.color == palette.cut_color)
+}
+
 test "aiming marks the toppings in the way, and the notches that are clear" {
   var frame = Frame.new((Zoom.small.columns(), Zoom.small.rows()))
   draw(edit frame, Game.new(sample_puzzle()), Knife { start: 2, at: 10 }, :small)
