@@ -10,6 +10,10 @@ pub const aim_color = Color.numbered(26)
 pub const hint_color = Color.numbered(28)
 pub const blocked_color = Color.numbered(196)
 
+pub spec fn is_line_color(color: Color) -> Bool {
+  color == cut_color or color == hint_color or color == aim_color or color == blocked_color
+}
+
 // These are all pale, so that toppings stand out. An uncut pancake is piece 0.
 pub table piece_color(piece: Piece) -> Color {
   0  => :numbered(222)

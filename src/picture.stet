@@ -87,6 +87,9 @@ fn Scene.pixel_at(self, point: Point) -> Pixel {
     any hint in @game.hints { is_on_line(hint, @zoom, point) }
   }
 
+  // Only another line can hide part of a line, so none seems to pass under a topping.
+  claim if @is_on_any_line(point) { result is :ink(color) and palette.is_line_color(color) }
+
   if not is_within(point, middle, pancake_radius) { return :paper(:usual) }
   for topping in @game.puzzle.toppings {
     if is_within(point, topping.center, topping_radius) {
@@ -114,6 +117,14 @@ spec fn Scene.is_bare(self, point: Point) -> Bool {
   is_within(point, middle, pancake_radius) and every topping in @game.puzzle.toppings {
     not is_within(point, topping.center, topping_radius)
   }
+}
+
+// The point is on the pancake, and on a cut that's laid, hinted or aimed.
+spec fn Scene.is_on_any_line(self, point: Point) -> Bool {
+  is_laid = any cut in @game.cuts { is_on_line(cut, @zoom, point) }
+  is_hinted = any hint in @game.hints { is_on_dashes(hint, @zoom, point) }
+  is_aimed = @knife.aim() is some(aim) and is_on_dashes(aim, @zoom, point)
+  is_within(point, middle, pancake_radius) and (is_laid or is_hinted or is_aimed)
 }
 
 // Wherever the pancake itself shows, two pixels have the same color exactly when no cut runs

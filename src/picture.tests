@@ -1,3 +1,4 @@
+import ./puzzle
 import ./samples { across, plain_game, sample_puzzle, upright }
 import ./screens { Dot, Scale, cells_of, distance, distance_to_cut, sides }
 
@@ -102,6 +103,24 @@ test "a cut that just misses a topping isn't drawn as going under it" {
   // This pancake's B-H runs down x = 260, and three of its toppings are at x = 216.
   column = dots_of(solved(35), :large).filter(dot => dot.point.x == 252 and dot.point.y.abs() < 624)
   expect not column.is_empty() and column.all(dot => dot.color == palette.cut_color)
+}
+
+// Lays two of the four cuts, hints at a third and aims along the last, and returns the lines' dots.
+fn lines_among(toppings: [Topping], cuts: [Cut], zoom: Zoom) -> List<Dot> {
+  var game = Game.new(puzzle.Puzzle.of(toppings, [], cuts) else panic("those cuts aren't clear"))
+  for cut in cuts[..2] { game.lay(cut) }
+  _ = game.reveal_hint()
+
+  var frame = Frame.new((zoom.columns(), zoom.rows()))
+  draw(edit frame, game, Knife { start: cuts[3].from, at: cuts[3].to }, zoom)
+  inks = [palette.cut_color, palette.hint_color, palette.aim_color]
+  scale_of(frame, zoom).dots_of(cells_of(frame)).filter(dot => inks.has(dot.color))
+}
+
+test "toppings hide no part of a line that misses them" (seed: Int, zoom: Zoom) {
+  made = kitchen.cook(seed, 7)
+  lines = lines_among([], made.hidden_cuts, zoom)
+  expect not lines.is_empty() and lines_among(made.toppings, made.hidden_cuts, zoom) == lines
 }
 
 test "aiming marks the toppings in the way, and the notches that are clear" {
