@@ -18,6 +18,7 @@ SPEC.md is a short brief, so these were decided here. The owner may want them ot
 
 ## Other rules that a player would notice
 - A refused cut stays in sight until the next move, in red if a topping was in its way.
+- A cut that only just misses a topping is drawn unbroken, and the topping is drawn flush against it.
 - A cut between neighboring notches is allowed, and uses up a cut like any other.
 - Laying a cut never changes the color of one side of it. Lifting an earlier cut may recolor the pieces.
 - When several assignments serve the most guests, the guests earlier in the list are served. They may change pieces to make room for later ones.

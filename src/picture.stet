@@ -91,12 +91,6 @@ fn Scene.pixel_at(self, point: Point) -> Pixel {
   claim if @is_on_any_line(point) { result is :ink(color) and palette.is_line_color(color) }
 
   if not is_within(point, middle, pancake_radius) { return :paper(:usual) }
-  for topping in @game.puzzle.toppings {
-    if is_within(point, topping.center, topping_radius) {
-      return :paper(@topping_style(topping).background)
-    }
-  }
-
   if @knife.aim() is some(aim) and is_on_dashes(aim, @zoom, point) {
     is_clear = @game.topping_in_the_way(aim) is none
     return :ink(if is_clear { palette.aim_color } else { palette.blocked_color })
@@ -104,6 +98,14 @@ fn Scene.pixel_at(self, point: Point) -> Pixel {
 
   if @game.cuts.any(cut => is_on_line(cut, @zoom, point)) { return :ink(palette.cut_color) }
   if @game.hints.any(hint => is_on_dashes(hint, @zoom, point)) { return :ink(palette.hint_color) }
+
+  // A line that just misses a topping can share a pixel with its edge, so the lines come first.
+  for topping in @game.puzzle.toppings {
+    if is_within(point, topping.center, topping_radius) {
+      return :paper(@topping_style(topping).background)
+    }
+  }
+
   if not is_within(point, middle, pancake_radius - grid_width) {
     is_notch = any notch in 0..notch_count { is_within(point, notch_point(notch), grid_width) }
     return :ink(if is_notch { palette.notch_color } else { palette.crust_color })
