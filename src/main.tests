@@ -2,6 +2,8 @@
 import sockets { FakeSignals }
 import system { FakeEnv, FakeLog, FakeStdin, FakeStdout }
 import unix { FakeTerminal }
+import extra/tui
+import ./screens
 
 with Env = FakeEnv.new(),
   Log = FakeLog.new(),
@@ -46,4 +48,25 @@ test "quitting says how to get the same pancake again" {
 test "a level that doesn't exist is refused" {
   Env.arguments = ["--level", each("0", "-1", "two", "99999999999999999999")]
   expect main() == 2 and Log.lines.any(line => line.contains("--level"))
+}
+
+// Plays the keys and quits, and returns the last screen that a terminal would have shown.
+fn last_screen(keys: Str) -> tui.Frame {
+  Stdin.after(1s, keys)
+  Stdin.after(2s, "q")
+  expect main() == 0
+
+  leave_screen = "\x1b[?1049l"
+  var pane = tui.Pane.new(80, 24, 0)
+  _ = pane.push(Stdout.out.cut_bytes(leave_screen).0)
+  pane.frame(0)
+}
+
+test "eight guests' pieces have eight colors on a terminal that's just called xterm" {
+  run_as_written()
+  Env.vars["TERM"] = "xterm"
+  Env.arguments = ["--seed", "3", "--level", "7"]
+  numbers = screens.cells_of(last_screen("goejbmbj"))
+    .filter(cell => cell.column < 45 and 0 < cell.row < 22 and cell.symbol.is_digit())
+  expect Set.of(numbers.map(cell => "{cell.style.background}")).size == 8
 }
