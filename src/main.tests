@@ -50,9 +50,12 @@ test "a level that doesn't exist is refused" {
   expect main() == 2 and Log.lines.any(line => line.contains("--level"))
 }
 
-// Plays the keys and quits, and returns the last screen that a terminal would have shown.
-fn last_screen(keys: Str) -> tui.Frame {
-  Stdin.after(1s, keys)
+// Solves a pancake for eight and quits, and returns the last screen that the terminal showed.
+fn solved_screen(variables: [(Str, Str)]) -> tui.Frame {
+  Env.vars = Map.of(variables, ((name, value)) => (name, value))
+  Env.arguments = ["--seed", "3", "--level", "7"]
+  Stdout.out = []
+  Stdin.after(1s, "goejbmbj")
   Stdin.after(2s, "q")
   expect main() == 0
 
@@ -64,9 +67,31 @@ fn last_screen(keys: Str) -> tui.Frame {
 
 test "eight guests' pieces have eight colors on a terminal that's just called xterm" {
   run_as_written()
-  Env.vars["TERM"] = "xterm"
-  Env.arguments = ["--seed", "3", "--level", "7"]
-  numbers = screens.cells_of(last_screen("goejbmbj"))
+  numbers = screens.cells_of(solved_screen([("TERM", "xterm")]))
     .filter(cell => cell.column < 45 and 0 < cell.row < 22 and cell.symbol.is_digit())
   expect Set.of(numbers.map(cell => "{cell.style.background}")).size == 8
+}
+
+test "every terminal that has 256 colors shows the same screen" {
+  run_as_written()
+  expected = solved_screen([("TERM", "xterm-256color")])
+  expect expected.text().contains("8 of 8 guests served")
+
+  name = each("xterm", "putty", "tmux", "tmux-256color", "screen-256color", "screen.xterm-256color")
+  expect solved_screen([("TERM", name)]).runs() == expected.runs()
+  expect solved_screen([("TERM", "screen"), ("TMUX", "socket,1,0")]).runs() == expected.runs()
+}
+
+test "a terminal that may only have 16 colors isn't sent more" {
+  run_as_written()
+  screen = solved_screen([("TERM", each("linux", "screen", "xterm-16color", "vt100"))])
+  expect screen.text().contains("8 of 8 guests served") and not Stdout.out.contains("8;5;")
+}
+
+test "NO_COLOR turns the colors off on any terminal" {
+  run_as_written()
+  screen = solved_screen([("TERM", each("xterm", "xterm-256color", "linux")), ("NO_COLOR", "1")])
+  expect screen.text().contains("8 of 8 guests served")
+  expect screens.cells_of(screen)
+    .all(cell => cell.style.color == :usual and cell.style.background == :usual)
 }
