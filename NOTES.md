@@ -6,6 +6,7 @@ SPEC.md is a short brief, so these were decided here. The owner may want them ot
 - **Does a cut that only grazes a topping go through it?** Yes. A topping is a disc, and a cut that touches its edge is refused.
 - **Must the player find the hidden cuts?** No. Any cuts that serve every guest win, and pieces may be left over.
 - **How many is "a few"?** The player has as many cuts as the pancake was made from, which is one to four.
+- **Must it work in 16 colors?** It can be played, but pieces share colors, against rule 7, and a refused cut doesn't show on a red piece. This happens on the Linux console, and with TERM=screen outside tmux. Patterns could tell the pieces apart there, but would need a second way of drawing them.
 
 ## Rules that must always hold
 1. A topping is on the side of a cut where it really lies, however close the cut comes, and it counts on exactly one piece.
@@ -26,4 +27,5 @@ SPEC.md is a short brief, so these were decided here. The owner may want them ot
 - Any level can be reached without winning. Changing the level drops the cuts and the hints.
 - A new pancake has some of each kind of topping, and at most five toppings on a piece of the hidden solution.
 - A served guest's number is left off a piece that has no room for it.
+- It uses 256 colors inside tmux, and where TERM is xterm, putty or tmux or ends in -256color, even if they aren't detected. NO_COLOR turns colors off.
 - On a terminal smaller than 80 by 24, the game waits, and takes no cuts.

@@ -5,7 +5,7 @@ A slicing puzzle for the terminal. A pancake arrives scattered with berries (●
     stet run                          # a new pancake, at level 1
     stet run -- --seed 8 --level 2    # the same pancake every time
 
-It needs a terminal of 80 by 24, and draws the pancake twice as large from 116 by 44. Nothing is saved, but quitting prints the seed and the level.
+It needs a terminal of 80 by 24 with 256 colors, and draws the pancake twice as large from 116 by 44. Nothing is saved, but quitting prints the seed and the level.
 
 ## Playing
 "2 berries" means exactly two, and "2+ berries" two or more. A topping that an order doesn't mention doesn't matter. Each piece takes its own color and serves at most one guest, and the pieces are handed out for you. A cut that touches a topping is refused.

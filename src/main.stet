@@ -2,8 +2,10 @@
 //
 // Plays Fair Cuts of Pancake on the terminal until the player quits.
 import cli
+import colors { ColorSupport }
 import io
 import screen_io { ScreenIo }
+import settings
 import terminal
 import extra/term_ui as ui
 import ./app { App }
@@ -24,11 +26,20 @@ const fresh_seeds = 1_000_000
 // How long the program has to finish after a signal such as SIGTERM.
 const time_to_stop = 5s
 
-// The game reads single keys, so Esc and a quick letter after it are two keys.
-const ui_options = ui.Options { uses_mouse: false, uses_alt: false }
+// Sixteen colors are too few to give each piece its own, and the library settles for those on some
+// terminals that have 256.
+fn color_support() -> ColorSupport {
+  detected = terminal.palette(:output)
+  name = Env.get("TERM") else return detected
+  has_256 =
+    name is "xterm" | "putty" | "tmux" or name.ends_with("-256color") or settings.has("TMUX")
+  if detected is :ansi16 and has_256 { :ansi256 } else { detected }
+}
 
 // Takes over the terminal, runs the view until it ends, and then puts the terminal back.
 fn run_on_screen(edit app: App) -> ui.Ending {
+  // The game reads single keys, so Esc and a quick letter after it are two keys.
+  ui_options = ui.Options { uses_mouse: false, uses_alt: false, palette: color_support() }
   (ending, received) = terminal.full_screen(time_to_stop, screen => with ScreenIo = screen.io() {
     ui.run(edit app, ui_options, (edit draft, edit provider) => with ui.View = edit provider {
       view.show(edit draft)

@@ -1,5 +1,5 @@
 // The game's colors and symbols. The colors are all among the 256 that most terminals have, so
-// those that differ here differ on the screen too.
+// on those terminals, colors that differ here differ on the screen too.
 import extra/tui { Color, Style }
 import ./pieces { Kind, Piece }
 
