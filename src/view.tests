@@ -178,6 +178,10 @@ test "undo lifts the last cut, and picking a cut again lifts that one" {
   expect cuts_after("aiemia") == [across] and screen_after("aiemia").contains("Lifted A-I.")
 }
 
+test "Backspace lifts the last cut on a terminal that sends it as Ctrl-H" {
+  expect cuts_after("aiem\x08") == [upright]
+}
+
 test "undo goes back through the cuts in order, after an earlier one was lifted" {
   var app = App.new(0, 7)
   for cut in copy app.game.puzzle.hidden_cuts { app.game.lay(cut) }
