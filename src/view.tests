@@ -61,11 +61,13 @@ fn screen_after(keys: Str) -> Text {
   type_keys(edit app, keys)
 }
 
-fn cuts_after(keys: Str) -> List<Cut> {
+fn app_after(keys: Str) -> App {
   var app = sample_app()
   _ = type_keys(edit app, keys)
-  app.game.cuts
+  app
 }
+
+fn cuts_after(keys: Str) -> List<Cut> { app_after(keys).game.cuts }
 
 test "two letters lay a cut, in either order and either case" {
   expect cuts_after(each("ai", "ia", "AI")) == [upright]
@@ -180,6 +182,19 @@ test "undo lifts the last cut, and picking a cut again lifts that one" {
 
 test "Backspace lifts the last cut on a terminal that sends it as Ctrl-H" {
   expect cuts_after("aiem\x08") == [upright]
+}
+
+test "a key does the same whichever way the terminal sends it" {
+  (usual, other) = each(
+    ("\x7f", "\x08"),  // Backspace
+    ("\r", "\x1bOM"),  // Enter, and the keypad's
+    (left, "\x1bOD"),
+    (right, "\x1bOC"),
+  )
+
+  before = each("ai", "aie", "aiem")
+  expect app_after(before + usual) != app_after(before)
+  expect app_after(before + other) == app_after(before + usual)
 }
 
 test "undo goes back through the cuts in order, after an earlier one was lifted" {
