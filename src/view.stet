@@ -99,7 +99,7 @@ fn handle_keys(edit app: App) {
   if ui.is_pressed(:char(' ')) { app.pick(app.knife.at) }
   if ui.is_pressed(:enter) { app.confirm() }
   if ui.is_pressed(:escape) { app.cancel() }
-  if is_letter_pressed('U') or ui.is_pressed(:backspace) { app.undo() }
+  if is_letter_pressed('U') or is_backspace_pressed() { app.undo() }
   if ui.is_pressed(:char('?')) { app.ask_for_hint() }
   if ui.is_pressed(:char(']')) { app.change_level(1) }
   if ui.is_pressed(:char('[')) { app.change_level(-1) }
@@ -108,6 +108,11 @@ fn handle_keys(edit app: App) {
 
 fn is_letter_pressed(capital: Char) -> Bool {
   ui.is_pressed(:char(capital)) or ui.is_pressed(:char(capital.lower_ascii()))
+}
+
+// Some terminals send Backspace as Ctrl-H.
+fn is_backspace_pressed() -> Bool {
+  ui.is_pressed(:backspace) or ui.is_pressed(:char('h'), mods: :ctrl)
 }
 
 fn status(app: App) -> (Text, Style) {
