@@ -55,6 +55,7 @@ spec fn cuts_after_picking(game: Game, cut: Cut) -> [Cut] {
 // The second notch of a pair lays that cut, or lifts it if it's already there.
 pub fn App.pick(edit self, notch: Notch) {
   claim @game.puzzle == old @game.puzzle and @game.hints == old @game.hints
+  claim @knife.start == if old @knife.start is none { some(notch) } else { none }
   claim if old @knife.start is some(start) and start != notch {
     @game.cuts == cuts_after_picking(old @game, Cut.between(start, notch))
   } else {

@@ -53,6 +53,8 @@ pub data Cut { from: Notch, to: Notch } where from < to
 pub fn Cut.between(a: Notch, b: Notch) -> Cut {
   require a != b
 
+  claim (result.from == a and result.to == b) or (result.from == b and result.to == a)
+
   Cut { from: min(a, b), to: max(a, b) }
 }
 

@@ -44,6 +44,7 @@ spec fn toppings_on(toppings: [Topping], cuts: [Cut], piece: Int) -> Int {
 pub fn cook(seed: Int, level: Level) -> Puzzle {
   // The matching recurses, but no deeper than there are guests.
   claim never panics except ["deep recursion"]
+  claim result.orders.size >= 2
   claim if level == 1 { result.hidden_cuts.size == 1 and result.orders.size == 2 }
   claim if level >= 7 { result.hidden_cuts.size == 4 and result.orders.size == 8 }
 
