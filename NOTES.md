@@ -7,6 +7,7 @@ SPEC.md is a short brief, so these were decided here. The owner may want them ot
 - **Must the player find the hidden cuts?** No. Any cuts that serve every guest win, and pieces may be left over.
 - **How many is "a few"?** The player has as many cuts as the pancake was made from, which is one to four.
 - **Must it work in 16 colors?** It can be played, but pieces share colors, against rule 7, and a refused cut doesn't show on a red piece. This happens on the Linux console, and with TERM=screen outside tmux. Patterns could tell the pieces apart there, but would need a second way of drawing them.
+- **Which hints count at the win?** Those on show. So one that's asked for after winning turns "no hints" into "1 hint", and leaving the level and coming back forgets them all. It could count those seen before the first win instead.
 
 ## Rules that must always hold
 1. A topping is on the side of a cut where it really lies, however close the cut comes, and it counts on exactly one piece.
@@ -23,6 +24,7 @@ SPEC.md is a short brief, so these were decided here. The owner may want them ot
 - A cut between neighboring notches is allowed, and uses up a cut like any other.
 - Laying a cut never changes the color of one side of it. Lifting an earlier cut may recolor the pieces.
 - When several assignments serve the most guests, the guests earlier in the list are served. They may change pieces to make room for later ones.
+- Enter finishes a cut that's half picked, even if everyone is served.
 - A hint shows a hidden cut that the player hasn't laid, if there's one left to show. It doesn't lay it, and costs nothing but a mention at the win.
 - Any level can be reached without winning. Changing the level drops the cuts and the hints.
 - A new pancake has some of each kind of topping, and at most five toppings on a piece of the hidden solution.

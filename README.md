@@ -5,7 +5,7 @@ A slicing puzzle for the terminal. A pancake arrives scattered with berries (●
     stet run                          # a new pancake, at level 1
     stet run -- --seed 8 --level 2    # the same pancake every time
 
-It needs a terminal of 80 by 24 with 256 colors, and draws the pancake twice as large from 116 by 44. Nothing is saved, but quitting prints the seed and the level.
+It needs a terminal of 80 by 24 with 256 colors, and draws the pancake twice as large from 116 by 44. Nothing is saved, but quitting with Q prints the seed and the level.
 
 ## Playing
 "2 berries" means exactly two, and "2+ berries" two or more. A topping that an order doesn't mention doesn't matter. Each piece takes its own color and serves at most one guest, and the pieces are handed out for you. A cut that touches a topping is refused.
@@ -15,7 +15,7 @@ It needs a terminal of 80 by 24 with 256 colors, and draws the pancake twice as 
 | A to P | Picks a notch. Two notches lay a cut, or lift one that's already there |
 | ← → and Space | Move around the rim and pick, with a preview of the cut |
 | Esc | Cancels a cut that's half picked |
-| U or Backspace | Lifts the last cut |
+| U or Backspace | Lifts the last cut, or cancels one that's half picked |
 | ? | Reveals one of the hidden cuts that the pancake was made from |
 | Enter | Brings the next pancake once everyone is served, and until then picks as Space does |
 | [ and ] | Go to the previous or the next level |
@@ -27,18 +27,19 @@ Level 1 has one cut and two guests. From level 7 on, every pancake has four cuts
 ## What's proved
 - **Sides are exact.** They're worked out in whole numbers, and a cut that's accepted leaves every point of a topping on one side. Two points are on the same piece exactly when no cut runs between them, and each topping is counted once, on its own piece.
 - **A cut is laid exactly when** it touches no topping, is new, and is within the allowance. It touches a topping exactly when some point between its notches is on that topping, and a refusal for that names one that it touches. A refused cut changes nothing.
-- **Picking a second notch** lays that cut by those rules, or lifts it if it's there. Lifting keeps the other cuts in order, and undo lifts the last. Which key and which letter stand for a notch is only tested.
+- **Picking two notches** lays the cut between them by those rules, or lifts it if it's there. Lifting keeps the other cuts in order, and undo lifts the last unless a cut is half picked. Which key and which letter stand for a notch is only tested.
 - **Serving is fair and the best possible.** A guest only gets a piece that meets their order, no piece goes to two guests, and no other assignment serves more. Nor does any serve more of the first guests in the list, however many you count. The search always ends, and the game is won exactly when everyone is served.
-- **Every new pancake can be solved.** Its hidden cuts touch no topping, serve every guest, and leave at most five toppings on a piece. Making one never panics, short of running out of stack or memory. It tries random cuts until they leave enough large pieces, and that it finishes is only tested.
+- **Every new pancake can be solved.** It has at least two guests. Its hidden cuts touch no topping, serve every guest, and leave at most five toppings on a piece. Making one never panics, short of running out of stack or memory. It tries random cuts until they leave enough large pieces, and that it finishes is only tested.
 - **Each hint is a hidden cut that wasn't shown before,** and one that isn't laid if there is such a cut. Hints run out only when all have been shown. On an uncut pancake they can then be laid in any order, and they win.
-- **Each piece has its own color.** Wherever the bare pancake shows, two pixels have the same color exactly when no cut runs between them. That it shows wherever nothing covers it, and that the pixels reach the screen, is only tested. A terminal with fewer than 256 colors may show some alike.
+- **Each piece has its own color.** Wherever the bare pancake shows, two pixels have the same color exactly when no cut runs between them. That it shows wherever nothing covers it, and that the pixels reach the screen, is only tested. On a terminal that has or reports only 16 colors, several pieces can look alike.
 - **No pixel gives away a hidden cut,** and a hint's dashes are only drawn within half a pixel of a cut that was revealed. That the dashes do appear, and that the text gives nothing away, is only tested.
+- **No topping is painted over a line,** whether that's a cut, a hint or the knife's aim. The symbols and numbers are added afterward, and that a topping's symbol hides no line that misses it is only tested.
 - **A wish's words have its number,** with a plus just when more will do. Putting them beside the right guest is only tested.
 
 **Only tested,** besides what's named above:
 - That every pancake has some of each topping, and that toppings don't overlap.
 - The rest of the screen. The tests read it back at both sizes, for where the letters, cuts and toppings are, and for each served guest's number, color and toppings.
-- The other keys, the messages and the options.
+- The other keys, the messages, the options, and how many colors each terminal is sent.
 
 Outside of making a pancake, overflow and indexes are checked as the program runs.
 
