@@ -1,13 +1,9 @@
 # Notes
 
 ## Open questions
-SPEC.md is a short brief, so these were decided here. The owner may want them otherwise.
-- **What is a fussy order?** For each of the three toppings, a guest wants an exact number (which may be none), wants at least some number, or doesn't mind. Every guest wants at least one topping, so a bare sliver serves nobody.
-- **Does a cut that only grazes a topping go through it?** Yes. A topping is a disc, and a cut that touches its edge is refused.
-- **Must the player find the hidden cuts?** No. Any cuts that serve every guest win, and pieces may be left over.
-- **How many is "a few"?** The player has as many cuts as the pancake was made from, which is one to four.
-- **Must it work in 16 colors?** It can be played, but pieces share colors, against rule 7, and a refused cut doesn't show on a red piece. This happens on the Linux console, and with TERM=screen outside tmux. Patterns could tell the pieces apart there, but would need a second way of drawing them.
-- **Which hints count at the win?** Those on show. So one that's asked for after winning turns "no hints" into "1 hint", and leaving the level and coming back forgets them all. It could count those seen before the first win instead.
+The owner may want these otherwise.
+- **Does a hint count if it was never saved?** It counts in that run. But a hint that's seen under "Not saved" or `--no-save` is unknown to the next run, so rule 8 only covers what was saved. The other way would be to refuse hints then, against rule 6.
+- **Should the game start if its save can be read, but not written?** It does, as on a full disk, and shows "Not saved" once there's something to save. It doesn't start if there's no save yet and none can be written.
 
 ## Rules that must always hold
 1. A topping is on the side of a cut where it really lies, however close the cut comes, and it counts on exactly one piece.
@@ -16,18 +12,35 @@ SPEC.md is a short brief, so these were decided here. The owner may want them ot
 4. As many guests are served as these pieces could possibly serve.
 5. Every pancake can be solved with the cuts that I'm given.
 6. A hint shows me one more of the hidden cuts, and following all the hints wins.
-7. No two pieces have the same color.
+7. No two pieces have the same color, on a terminal with the 256 colors that the game needs.
+8. A pancake's stars are set by all the hints that I saw before first winning it, in whatever run, and never change afterward.
+9. However the game ends, even by being killed, every pancake comes back as I last saw it, unless it said "Not saved" or I chose `--no-save`.
+10. Each seed and level always gives the same pancake.
 
 ## Other rules that a player would notice
+- For each of the three toppings, a guest wants an exact number (which may be none), wants at least some number, or doesn't mind. Every guest wants at least one topping, so a bare sliver serves nobody.
+- A topping is a disc, and a cut that only grazes its edge is refused.
+- Any cuts that serve every guest win, not just the hidden ones, and pieces may be left over.
+- The player has as many cuts as the pancake was made from, which is one to four.
 - A refused cut stays in sight until the next move, in red if a topping was in its way.
 - A cut that only just misses a topping is drawn unbroken, and the topping is drawn flush against it.
 - A cut between neighboring notches is allowed, and uses up a cut like any other.
 - Laying a cut never changes the color of one side of it. Lifting an earlier cut may recolor the pieces.
 - When several assignments serve the most guests, the guests earlier in the list are served. They may change pieces to make room for later ones.
 - Enter finishes a cut that's half picked, even if everyone is served.
-- A hint shows a hidden cut that the player hasn't laid, if there's one left to show. It doesn't lay it, and costs nothing but a mention at the win.
-- Any level can be reached without winning. Changing the level drops the cuts and the hints.
+- A hint shows a hidden cut that the player hasn't laid, if there's one left to show. It doesn't lay it.
+- Any level can be reached without winning.
+- A pancake keeps its cuts and its hints in order, and its stars, but not a cut that's half picked or refused.
+- The first win, by laying or lifting a cut, earns three stars with no hints seen, one with all of them seen, and otherwise two. The win's message counts only the hints seen by then.
+- The list of levels has levels 1 to 7, the current one, and any other with cuts, hints or stars. Closing it leaves a half-picked cut as it was, and Enter drops that cut, even on the current level.
+- Each change is saved as it happens, and so is opening a pancake. So a seed that was only looked at isn't new to `--new`.
+- With no options the game opens the pancake that was left. A seed opens at the level where it was left, or level 1, and a level alone belongs to the last seed.
+- The game doesn't start, and exits with 1, if its save is damaged, can't be read, created or locked, or is in use, or if there's no home folder to keep it in. An empty save is as good as none.
+- A save is damaged if it isn't in the game's format. It has no checksum, so an edit that keeps to the format is believed.
+- A saved cut or hint that its pancake wouldn't allow is dropped, and the stars stay. If the cuts that are left serve everyone, that's a win.
+- The save's lock is an empty file beside it, with `.lock` added to the name. It stays there, and locks nobody out once the game has ended.
+- After a save fails, "Not saved" takes the title's place until a later change is saved. Quitting then says so, doesn't try again, and has its usual exit code.
 - A new pancake has some of each kind of topping, and at most five toppings on a piece of the hidden solution.
 - A served guest's number is left off a piece that has no room for it.
-- It uses 256 colors inside tmux, and where TERM is xterm, putty or tmux or ends in -256color, even if they aren't detected. NO_COLOR turns colors off.
+- It uses 256 colors inside tmux, and where TERM is xterm, putty or tmux or ends in -256color, even if they aren't detected. NO_COLOR turns colors off. In 16 colors, pieces can look alike, and no patterns are drawn.
 - On a terminal smaller than 80 by 24, the game waits, and takes no cuts.
