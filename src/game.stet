@@ -5,12 +5,15 @@ import ./geometry { Cut, goes_through }
 import ./pieces { Tally, Topping, tally_pieces }
 import ./puzzle { Puzzle, are_clean }
 import ./serving { Plate, favors_earlier, is_fair, serve, served }
+import ./stars { Award }
 
 pub type Game {
   pub readonly puzzle: Puzzle,
   pub readonly cuts: List<Cut> = [],
   // The hidden cuts that have been revealed.
   pub readonly hints: List<Cut> = [],
+  // What the first win earned. It stays, whatever happens to the cuts.
+  pub readonly award: Award? = none,
 }
   claim @cuts.size <= @puzzle.hidden_cuts.size
   claim are_clean(@cuts, @puzzle.toppings)
@@ -55,6 +58,7 @@ pub fn Game.lay(edit self, cut: Cut) {
   if @topping_in_the_way(cut) is some(topping) { fail Refusal.through(topping) }
   if @cuts.size == @cuts_allowed() { fail Refusal.no_cuts_left }
   @cuts.push(cut)
+  @award_first_win()
 }
 
 // Takes back a cut, if it has been laid.
@@ -68,6 +72,11 @@ pub fn Game.lift(edit self, cut: Cut) {
   claim @puzzle == old @puzzle and @hints == old @hints
 
   if @cuts.find(cut) is some(index) { @cuts.remove(index) }
+  @award_first_win()
+}
+
+fn Game.award_first_win(edit self) {
+  if @award is none and @is_won() { @award = Award.for_hints(@hints, @puzzle.hidden_cuts) }
 }
 
 // Reveals one more hidden cut, and prefers one that the player hasn't found. Returns none once

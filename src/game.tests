@@ -59,3 +59,15 @@ test "laying the hinted cuts wins, in any order" (seed: Int, shuffle: Int) {
   for hint in hints { game.lay(hint) }
   expect game.is_won()
 }
+
+test "the first win earns three stars with no hints, one with them all, and otherwise two" {
+  (level, hints, expected) = each((1, 0, 3), (1, 1, 1), (2, 1, 2), (2, 2, 1), (7, 3, 2), (7, 4, 1))
+  var game = Game.new(kitchen.cook(8, level))
+  for _ in 0..hints { _ = game.reveal_hint() }
+  for cut in copy game.puzzle.hidden_cuts {
+    expect game.award is none
+    game.lay(cut)
+  }
+
+  expect game.award == Award { stars: expected, hints_seen: hints }
+}

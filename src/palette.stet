@@ -58,6 +58,8 @@ pub table topping_text_style(kind: Kind) -> Style {
   :butter => Style { color: :numbered(178) }
 }
 
+pub const star_style = Style { color: :numbered(178), bold: true }
+
 // A guest's number has the same look on their piece as in the list of orders.
 pub fn label_style(piece: Piece) -> Style {
   Style { color: :numbered(16), background: piece_color(piece), bold: true }

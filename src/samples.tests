@@ -35,3 +35,15 @@ pub fn sample_puzzle() -> Puzzle {
 pub fn plain_game(hidden_cuts: [Cut]) -> Game {
   Game.new(Puzzle.of([], [], hidden_cuts) else panic("those cuts can't be hidden"))
 }
+
+// One guest wants the berry and the nut. `upright` serves them, unless `across` parts the two.
+pub fn pair_puzzle() -> Puzzle {
+  toppings = [
+    Topping { kind: :berry, center: Point { x: 216, y: -216 } },
+    Topping { kind: :nut, center: Point { x: 216, y: 216 } },
+    Topping { kind: :butter, center: Point { x: -216, y: -216 } },
+  ]
+
+  order = Order { berries: :exactly(1), nuts: :exactly(1), butter: :exactly(0) }
+  Puzzle.of(toppings, [order], [upright, Cut.between(0, 1)]) else panic("the pair is unsolvable")
+}

@@ -6,7 +6,9 @@ import ./game { Game }
 import ./geometry { notch_count }
 import ./knife { cut_name, notch_letter }
 import ./order_list
+import ./palette
 import ./picture { Zoom }
+import ./stars { Award }
 
 const good_news = Style { color: :green, bold: true }
 const warning = Style { color: :red, bold: true }
@@ -37,6 +39,7 @@ fn show_table(app: App, zoom: Zoom) {
     [
       Run { text: " Fair Cuts of Pancake", style: Style { bold: true } },
       Run { text: "   level {app.level}", style: Style { dim: true } },
+      Run { text: star_list(app.game), style: palette.star_style },
       Run { text: hint_list(app.game), style: Style { color: :green } },
     ],
     wraps: false,
@@ -57,6 +60,11 @@ fn show_table(app: App, zoom: Zoom) {
   })
 }
 
+fn star_list(game: Game) -> Text {
+  award = game.award else return ""
+  " {award.symbols()}"
+}
+
 fn hint_list(game: Game) -> Text {
   if game.hints.is_empty() { return "" }
   "   hints {game.hints.map(hint => cut_name(hint)).join(" ")}"
@@ -69,6 +77,7 @@ const help_text = """
 
   Each piece serves one guest, and pieces may be left over. They're handed
   out for you, to as many guests as can be. No cut may touch a topping.
+  A first win earns three stars with no hints, one with all, or else two.
 
   A to P        pick a notch: two make a cut, or lift one that's there
   ← → Space     move around the rim and pick, to preview a cut
@@ -124,7 +133,7 @@ fn status(app: App) -> (Text, Style) {
     )
   }
 
-  if app.game.is_won() { return (praise(app.game), good_news) }
+  if app.game.is_won() and app.game.award is some(award) { return (praise(award), good_news) }
 
   if app.game.cuts.size == app.game.cuts_allowed() {
     return ("Someone is still hungry. Press U, or pick a cut's two notches to lift it.", Style {})
@@ -133,9 +142,15 @@ fn status(app: App) -> (Text, Style) {
   ("Type the letters of two notches to cut between them.", Style {})
 }
 
-fn praise(game: Game) -> Text {
-  help = if game.hints.is_empty() { "no hints" } else { game.hints.size.with_noun("hint", "hints") }
-  "Everyone is served, with {help}! Press Enter for the next pancake."
+fn praise(award: Award) -> Text {
+  help = if award.hints_seen == 0 {
+    "no hints"
+  } else {
+    award.hints_seen.with_noun("hint", "hints")
+  }
+
+  earned = award.stars.with_noun("star", "stars")
+  "Everyone is served, with {help}! {earned}. Press Enter for the next pancake."
 }
 
 fn notice_text(notice: Notice, game: Game) -> (Text, Style) {

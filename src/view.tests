@@ -3,7 +3,9 @@ import extra/tui
 import ./game { Game }
 import ./geometry { Cut, Point, middle }
 import ./puzzle
-import ./samples { across, plain_game, sample_orders, sample_puzzle, sample_toppings, upright }
+import ./samples {
+  across, pair_puzzle, plain_game, sample_orders, sample_puzzle, sample_toppings, upright,
+}
 import ./screens { Cell, Scale, cells_of, distance, distance_to_cut, distance_to_line, sides }
 import ./palette
 import ./pieces { Kind, Tally }
@@ -443,4 +445,31 @@ test "any keys on any screen leave a game that the hints can finish" (
   _ = type_keys(edit app, "\x1buuuuu????")
   hinted = app.game.hints.map(hint => cut_name(hint)).join("")
   expect type_keys(edit app, hinted).contains("Everyone is served")
+}
+
+fn top_line(screen: Str) -> Text { screen.lines()[0] }
+
+test "the win's message gives the stars, and the top line keeps them" {
+  (hints, words, symbols) = each(
+    ("", "no hints! 3 stars.", "★★★"),
+    ("?", "1 hint! 2 stars.", "★★☆"),
+    ("??", "2 hints! 1 star.", "★☆☆"),
+  )
+
+  expect not screen_after("{hints}ai").contains("★")
+  expect screen_after("{hints}aiem").contains("{words} Press Enter for the next pancake.")
+  expect top_line(screen_after("{hints}aiem{each("", "uu")}")).contains(symbols)
+}
+
+test "later hints, cuts and wins don't change the stars" {
+  var app = App.new(8, 1)
+  expect type_keys(edit app, "ci").contains("no hints! 3 stars.")
+  expect type_keys(edit app, "?").contains("the chef cuts D-J")
+  expect type_keys(edit app, "udj").contains("no hints! 3 stars.")
+}
+
+test "lifting a cut can be the first win" {
+  var app = App { seed: 0, level: 2, game: Game.new(pair_puzzle()) }
+  expect not type_keys(edit app, "emai?").contains("★")
+  expect type_keys(edit app, "em").contains("1 hint! 2 stars.")
 }
