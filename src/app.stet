@@ -1,5 +1,5 @@
 // The state of the interface, and what the player can do to it.
-import ./game { Game, Refusal }
+import ./game { Attempt, Game, Refusal }
 import ./geometry { Cut, Notch }
 import ./kitchen { Level, cook }
 import ./knife { Knife }
@@ -11,6 +11,8 @@ pub data App {
   seed: Int,
   level: Level,
   game: Game,
+  // This seed's other levels that have cuts, hints or stars.
+  other_levels: Map<Level, Attempt> = Map(),
   knife: Knife = Knife {},
   notice: Notice? = none,
   is_reading_help: Bool = false,
@@ -20,11 +22,26 @@ pub fn App.new(seed: Int, level: Level) -> App {
   App { seed, level, game: Game.new(cook(seed, level)) }
 }
 
-// Starts the level that many steps away, if there is one.
+// Returns every level of this seed that has cuts, hints or stars.
+pub fn App.attempts(self) -> Map<Level, Attempt> {
+  var attempts = @other_levels
+  current = @game.attempt()
+  if not current.is_blank() { attempts[@level] = current }
+  attempts
+}
+
+// Opens a level as it was left.
+pub fn App.go_to(edit self, level: Level) {
+  var other_levels = @attempts()
+  attempt = other_levels.swap_remove(level) else Attempt {}
+  self = App { seed: @seed, level, game: Game.resume(cook(@seed, level), attempt), other_levels }
+}
+
+// Goes to the level that many steps away, if there is one.
 pub fn App.change_level(edit self, steps: Int) {
   number = @level.checked_add(steps) else return
   level = Level.of(number) else return
-  self = App.new(@seed, level)
+  @go_to(level)
 }
 
 // Moves on from a pancake that's solved, or else picks the notch under the knife.

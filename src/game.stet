@@ -21,6 +21,29 @@ pub type Game {
 
 pub fn Game.new(take puzzle: Puzzle) -> Game { Game { puzzle } }
 
+// What's kept of a game. One that comes from a save may hold anything.
+pub data Attempt { cuts: List<Cut> = [], hints: List<Cut> = [], award: Award? = none }
+
+pub fn Attempt.is_blank(self) -> Bool { self == Attempt {} }
+
+pub fn Game.attempt(self) -> Attempt { Attempt { cuts: @cuts, hints: @hints, award: @award } }
+
+// Carries on from an attempt, without any cut or hint that this puzzle wouldn't allow.
+pub fn Game.resume(take puzzle: Puzzle, attempt: Attempt) -> Game {
+  var game = Game { puzzle, award: attempt.award }
+  for hint in attempt.hints {
+    if game.puzzle.hidden_cuts.has(hint) { game.hints.push_unique(hint) }
+  }
+
+  // This doesn't call `lay`, since the first few cuts may win though they were never alone.
+  for cut in attempt.cuts {
+    if game.refusal(cut) is none { game.cuts.push(cut) }
+  }
+
+  game.award_first_win()
+  game
+}
+
 // The player has as many cuts as the pancake was made from.
 pub fn Game.cuts_allowed(self) -> Size { @puzzle.hidden_cuts.size }
 
@@ -42,6 +65,12 @@ pub fn Game.topping_in_the_way(self, cut: Cut) -> Topping? {
 
 pub type Refusal = through(Topping) | already_laid | no_cuts_left
 
+fn Game.refusal(self, cut: Cut) -> Refusal? {
+  if @cuts.has(cut) { return :already_laid }
+  if @topping_in_the_way(cut) is some(topping) { return :through(topping) }
+  if @cuts.size == @cuts_allowed() { :no_cuts_left } else { none }
+}
+
 pub fn Game.lay(edit self, cut: Cut) {
   claim succeeds
     == ((old @cuts).size < @puzzle.hidden_cuts.size
@@ -54,9 +83,7 @@ pub fn Game.lay(edit self, cut: Cut) {
   claim @cuts == if succeeds { old @cuts + [cut] } else { old @cuts }
   claim @puzzle == old @puzzle and @hints == old @hints
 
-  if @cuts.has(cut) { fail Refusal.already_laid }
-  if @topping_in_the_way(cut) is some(topping) { fail Refusal.through(topping) }
-  if @cuts.size == @cuts_allowed() { fail Refusal.no_cuts_left }
+  if @refusal(cut) is some(refusal) { fail refusal }
   @cuts.push(cut)
   @award_first_win()
 }

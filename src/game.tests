@@ -1,6 +1,6 @@
 import random
 import ./kitchen
-import ./samples { across, messy, sample_puzzle, upright }
+import ./samples { across, messy, pair_puzzle, sample_puzzle, upright }
 
 test "guests are served as the cuts are laid" {
   var game = Game.new(sample_puzzle())
@@ -70,4 +70,25 @@ test "the first win earns three stars with no hints, one with them all, and othe
   }
 
   expect game.award == Award { stars: expected, hints_seen: hints }
+}
+
+test "a cut or a hint that the pancake wouldn't allow is dropped, and the stars stay" {
+  (trim, award) = (Cut.between(0, 1), Award { stars: 3, hints_seen: 0 })
+  game = Game.resume(sample_puzzle(), Attempt {
+    cuts: [messy, across, across, trim, upright],
+    hints: [trim, across, across, messy, upright],
+    award,
+  })
+
+  expect game.attempt() == Attempt { cuts: [across, trim], hints: [across, upright], award }
+}
+
+test "resuming isn't a win just because the first of the cuts would be" {
+  attempt = Attempt { cuts: [upright, across] }
+  expect Game.resume(pair_puzzle(), attempt).attempt() == attempt
+}
+
+test "it's a win if the cuts that weren't dropped serve everyone" {
+  game = Game.resume(sample_puzzle(), Attempt { cuts: [upright, messy, across], hints: [across] })
+  expect game.award == Award { stars: 2, hints_seen: 1 }
 }

@@ -2,6 +2,7 @@
 import extra/tui
 import ./game { Game }
 import ./geometry { Cut, Point, middle }
+import ./knife { Knife }
 import ./puzzle
 import ./samples {
   across, pair_puzzle, plain_game, sample_orders, sample_puzzle, sample_toppings, upright,
@@ -228,7 +229,8 @@ test "a win is announced when it comes from lifting a cut" {
 test "Enter brings the next pancake only once this one is solved" {
   expect screen_after("ai\r").contains("level 2")
   var app = sample_app()
-  expect type_keys(edit app, "?aiem\r").contains("level 3") and app == App.new(0, 3)
+  expect type_keys(edit app, "?aiem\r").contains("level 3")
+  expect app.other_levels.keys() == [2] and App { ..app, other_levels: Map() } == App.new(0, 3)
 }
 
 test "the brackets change the level, and stop at the first and the last" {
@@ -472,4 +474,26 @@ test "lifting a cut can be the first win" {
   var app = App { seed: 0, level: 2, game: Game.new(pair_puzzle()) }
   expect not type_keys(edit app, "emai?").contains("★")
   expect type_keys(edit app, "em").contains("1 hint! 2 stars.")
+}
+
+test "a hint is still shown, and still counts, after a visit to another level" {
+  var app = App.new(8, 1)
+  expect top_line(type_keys(edit app, "?][")).contains("hints D-J")
+  expect type_keys(edit app, "dj").contains("with 1 hint! 1 star.")
+}
+
+test "a level comes back as it was left, but for a cut that was half picked or refused" {
+  var app = App.new(8, 7)
+  before = frame_after(edit app, "??foci{each("", "u", "fofo")}d\x1b", small_screen)
+  game = copy app.game
+  _ = type_keys(edit app, each("d", "ae") + each("][", "[ci?]", "]]?[["))
+  expect app.game == game and app.knife == Knife {} and app.notice is none
+  expect frame_after(edit app, "d\x1b", small_screen).runs() == before.runs()
+}
+
+test "each level keeps its own stars" {
+  var app = App.new(8, 1)
+  expect type_keys(edit app, "ci\r??fpci").contains("with 2 hints! 1 star.")
+  expect type_keys(edit app, "[").contains("with no hints! 3 stars.")
+  expect top_line(type_keys(edit app, "u][")).contains("★★★")
 }
