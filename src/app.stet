@@ -16,6 +16,8 @@ pub data App {
   knife: Knife = Knife {},
   notice: Notice? = none,
   is_reading_help: Bool = false,
+  // The marked row of the list of levels, while that's open.
+  marked_level: Level? = none,
 }
 
 pub fn App.new(seed: Int, level: Level) -> App {
@@ -42,6 +44,24 @@ pub fn App.change_level(edit self, steps: Int) {
   number = @level.checked_add(steps) else return
   level = Level.of(number) else return
   @go_to(level)
+}
+
+// The levels up to this one are listed even if they're new.
+const last_level_always_listed = 7
+
+pub fn App.listed_levels(self) -> List<Level> {
+  var levels = Set.of(@other_levels.keys())
+  levels.add(@level)
+  for level in 1..=last_level_always_listed { levels.add(level) }
+  levels.keys().sorted()
+}
+
+// Moves the mark that many rows down the list of levels, if there's such a row.
+pub fn App.move_mark(edit self, steps: Int) {
+  marked = @marked_level else return
+  levels = @listed_levels()
+  row = levels.find(marked) else panic("the marked level isn't listed")
+  if levels.get(row + steps) is some(level) { @marked_level = level }
 }
 
 // Moves on from a pancake that's solved, or else picks the notch under the knife.

@@ -4,7 +4,9 @@ import extra/tui { Run, Style }
 import ./app { App, Notice }
 import ./game { Game }
 import ./geometry { notch_count }
+import ./kitchen { Level }
 import ./knife { cut_name, notch_letter }
+import ./level_list
 import ./order_list
 import ./palette
 import ./picture { Zoom }
@@ -12,6 +14,8 @@ import ./stars { Award }
 
 const good_news = Style { color: :green, bold: true }
 const warning = Style { color: :red, bold: true }
+
+const title = Run { text: " Fair Cuts of Pancake", style: Style { bold: true } }
 
 // The title, the status and the keys take a row each.
 const rows_of_text = 3
@@ -27,8 +31,14 @@ pub fn show(edit app: App) {
 
     width = zoom.columns() + 1 + order_list.width
     height = zoom.rows() + rows_of_text
-    ui.column(padding: ((columns - width) / 2, (rows - height) / 2), () => show_table(app, zoom))
-    handle_keys(edit app)
+    padding = ((columns - width) / 2, (rows - height) / 2)
+    if app.marked_level is some(marked) {
+      ui.column(padding: padding, () => show_levels(app, marked, height))
+      handle_list_keys(edit app, marked)
+    } else {
+      ui.column(padding: padding, () => show_table(app, zoom))
+      handle_keys(edit app)
+    }
   })
 
   if app.is_reading_help { show_help(edit app) }
@@ -37,7 +47,7 @@ pub fn show(edit app: App) {
 fn show_table(app: App, zoom: Zoom) {
   ui.styled_text(
     [
-      Run { text: " Fair Cuts of Pancake", style: Style { bold: true } },
+      title,
       Run { text: "   level {app.level}", style: Style { dim: true } },
       Run { text: star_list(app.game), style: palette.star_style },
       Run { text: hint_list(app.game), style: Style { color: :green } },
@@ -55,10 +65,16 @@ fn show_table(app: App, zoom: Zoom) {
 
   (message, style) = status(app)
   ui.label(" {message}", style: style)
-  ui.label(" A-P notch  ←→ Space aim  U undo  ? hint  [ ] level  Tab help  Q quit", style: Style {
-    dim: true,
-  })
+  show_keys("A-P notch  ←→ Space aim  U undo  ? hint  [ ] level  S list  Tab help  Q quit")
 }
+
+fn show_levels(app: App, marked: Level, rows: Int) {
+  ui.styled_text([title, Run { text: "   {level_list.summary(app)}" }], wraps: false)
+  level_list.show(app, marked, rows - 2)  // The title and the keys take a row each.
+  show_keys("↑↓ move  Enter go to the level  Esc or S close  Q quit")
+}
+
+fn show_keys(keys: Str) { ui.label(" {keys}", style: Style { dim: true }) }
 
 fn star_list(game: Game) -> Text {
   award = game.award else return ""
@@ -85,6 +101,7 @@ const help_text = """
   U, Backspace  lift the last cut
   ?             reveal one of the chef's hidden cuts
   [ ]           go to the previous or the next level
+  S             list the levels and their stars
   Q             quit
 
   Press Tab or Esc to go back.
@@ -112,7 +129,15 @@ fn handle_keys(edit app: App) {
   if ui.is_pressed(:char('?')) { app.ask_for_hint() }
   if ui.is_pressed(:char(']')) { app.change_level(1) }
   if ui.is_pressed(:char('[')) { app.change_level(-1) }
+  if is_letter_pressed('S') { app.marked_level = app.level }
   if ui.is_pressed(:tab) { app.is_reading_help = true }
+}
+
+fn handle_list_keys(edit app: App, marked: Level) {
+  if ui.is_pressed(:up) { app.move_mark(-1) }
+  if ui.is_pressed(:down) { app.move_mark(1) }
+  if ui.is_pressed(:enter) { app.go_to(marked) }
+  if ui.is_pressed(:escape) or is_letter_pressed('S') { app.marked_level = none }
 }
 
 fn is_letter_pressed(capital: Char) -> Bool {

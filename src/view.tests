@@ -13,6 +13,8 @@ import ./pieces { Kind, Tally }
 
 const left = "\x1b[D"
 const right = "\x1b[C"
+const up = "\x1b[A"
+const down = "\x1b[B"
 
 fn sample_app() -> App { App { seed: 0, level: 2, game: Game.new(sample_puzzle()) } }
 
@@ -496,4 +498,103 @@ test "each level keeps its own stars" {
   expect type_keys(edit app, "ci\r??fpci").contains("with 2 hints! 1 star.")
   expect type_keys(edit app, "[").contains("with no hints! 3 stars.")
   expect top_line(type_keys(edit app, "u][")).contains("★★★")
+}
+
+// Returns the rows of the list of levels, with single spaces, as in "> level 3 started".
+fn level_rows(screen: Str) -> List<Text> {
+  screen.lines()
+    .map(line => line.words().list().join(" "))
+    .filter(line => line.starts_with("level ") or line.starts_with("> level "))
+}
+
+test "S lists the first seven levels, the current one, and the others that were played" {
+  var app = App.new(8, 1)
+  _ = type_keys(edit app, "ci\r??fpci\rci]abu")
+  for (level, keys) in [(40, "?"), (9, "ab"), (10, "abu"), (11, "a"), (12, "")] {
+    app.go_to(level)
+    _ = type_keys(edit app, keys)
+  }
+
+  screen = type_keys(edit app, each("s", "S"), each(small_screen, large_screen))
+  expect top_line(screen).contains("seed 8   4 stars in all")
+  expect level_rows(screen) == [
+    "level 1 ★★★", "level 2 ★☆☆", "level 3 started", "level 4 new", "level 5 new", "level 6 new",
+    "level 7 new", "level 9 started", "> level 12 new", "level 40 started",
+  ]
+}
+
+test "the list counts the current level's stars, even once its cuts are lifted" {
+  screen = screen_after("??aiemuus")
+  expect top_line(screen).contains(" 1 star in all") and level_rows(screen)[1] == "> level 2 ★☆☆"
+}
+
+test "the arrows move the mark and stop at the ends, and Enter goes there" {
+  (keys, level) = each(("", 2), (up, 1), (up.repeat(3) + down, 2), (down.repeat(9) + up, 6))
+  var app = sample_app()
+  marked = level_rows(type_keys(edit app, "s{keys}")).filter(row => row.starts_with(">"))
+  expect marked == ["> level {level} new"] and app.level == 2
+  expect type_keys(edit app, "\r").contains("guests served") and app == App.new(0, level)
+}
+
+test "Esc or S closes the list, and leaves the pancake as it was" {
+  before = each("ai", "aie", "aiem")
+  expect app_after("{before}s{down}{each("\x1b", "s", "S")}") == app_after(before)
+}
+
+test "other keys do nothing in the list" {
+  (home, end, page_up, page_down) = ("\x1b[H", "\x1b[F", "\x1b[5~", "\x1b[6~")
+  key = each(
+    "ho",
+    "u",
+    "\x7f",
+    "?",
+    "]",
+    "[",
+    " ",
+    "\t",
+    left,
+    right,
+    home,
+    end,
+    page_up,
+    page_down,
+  )
+  expect app_after("ais{key}") == app_after("ais")
+    and screen_after("ais{key}") == screen_after("ais")
+}
+
+test "Q quits from the list" {
+  var app = sample_app(), session = ui.Session.new(small_screen)
+  session.send_keys("sq")
+  _ = session.render((edit provider) => with ui.View = edit provider { show(edit app) })
+  expect session.has_quit()
+}
+
+test "a long list scrolls to keep the mark in sight, and fits the smallest screen" {
+  var app = App.new(Int.min_value(), Int.max_value() - 30)
+  _ = type_keys(edit app, "?]".repeat(30) + "s")
+  levels = List.filled_by(7, index => index + 1)
+    + List.filled_by(31, index => Int.max_value() - 30 + index)
+  for level in reverse levels {
+    screen = type_keys(edit app, "")
+    rows = level_rows(screen)
+    expect rows.size == 20 and rows.any(row => row.starts_with("> level {level} "))
+    expect screen.contains("↑ more") == not rows[0].contains("level 1 ")
+    expect screen.contains("↓ more") == not rows[19].contains("level {Int.max_value()} ")
+    expect screen.contains("0 stars in all")
+      and screen.contains("Q quit")
+      and not screen.contains("…")
+    _ = type_keys(edit app, up)
+  }
+}
+
+test "the longest top line and the longest praise fit the smallest screen" {
+  var app = App.new(0, Int.max_value())
+  cuts = app.game.puzzle.hidden_cuts.map(cut => cut_name(cut)).join("")
+  screen = type_keys(edit app, each("", "??") + cuts + "????\x1b")
+  expect screen.contains("★★") and screen.contains("next pancake.") and not screen.contains("…")
+}
+
+test "the help and the line of keys mention S" {
+  expect screen_after("").contains("S list") and screen_after("\t").contains("S             list")
 }
