@@ -3,6 +3,7 @@ import ./game { Attempt, Game, Refusal }
 import ./geometry { Cut, Notch }
 import ./kitchen { Level, cook }
 import ./knife { Knife }
+import ./progress { SeedProgress }
 
 // What came of the last key, if that needs saying.
 pub type Notice = refused(Cut, Refusal) | lifted(Cut) | hinted(Cut) | no_more_hints
@@ -23,6 +24,24 @@ pub data App {
 pub fn App.new(seed: Int, level: Level) -> App {
   App { seed, level, game: Game.new(cook(seed, level)) }
 }
+
+// Every level is checked against its pancake now, so that the list doesn't go by a cut that's
+// dropped.
+pub fn App.resume(seed: Int, saved: SeedProgress) -> App {
+  var app = App.new(seed, saved.level)
+  for level, attempt in saved.attempts {
+    game = Game.resume(cook(seed, level), attempt)
+    if level == saved.level {
+      app.game = game
+    } else if not game.attempt().is_blank() {
+      app.other_levels[level] = game.attempt()
+    }
+  }
+
+  app
+}
+
+pub fn App.progress(self) -> SeedProgress { SeedProgress { level: @level, attempts: @attempts() } }
 
 // Returns every level of this seed that has cuts, hints or stars.
 pub fn App.attempts(self) -> Map<Level, Attempt> {

@@ -1,8 +1,9 @@
 // A Session runs the view with no terminal.
 import extra/tui
-import ./game { Game }
+import ./game { Attempt, Game }
 import ./geometry { Cut, Point, middle }
 import ./knife { Knife }
+import ./progress { SeedProgress }
 import ./puzzle
 import ./samples {
   across, pair_puzzle, plain_game, sample_orders, sample_puzzle, sample_toppings, upright,
@@ -597,4 +598,17 @@ test "the longest top line and the longest praise fit the smallest screen" {
 
 test "the help and the line of keys mention S" {
   expect screen_after("").contains("S list") and screen_after("\t").contains("S             list")
+}
+
+test "an app that's resumed from its progress is as it was" {
+  var app = App.new(8, 1)
+  _ = type_keys(edit app, "ci?u]??fpci]ci" + each("]", "][", "]][[["))
+  expect App.resume(8, app.progress()) == app
+}
+
+test "a level whose saved cuts and hints were all dropped is new" {
+  refused = Cut.between(0, 4)
+  attempts: Map<Level, Attempt> = Map.of_pairs([(7, Attempt { cuts: [refused], hints: [refused] })])
+  var app = App.resume(8, SeedProgress { level: each(1, 7), attempts })
+  expect level_rows(type_keys(edit app, "s"))[6].ends_with("level 7 new")
 }
