@@ -9,16 +9,30 @@ import settings
 import terminal
 import extra/term_ui as ui
 import ./app { App }
+import ./autosave { Autosave }
 import ./kitchen { Level }
+import ./progress { Progress, SeedChoice }
+import ./save_file { SaveFile }
 import ./view
 
 // Cut a pancake so that every guest gets the toppings they ordered.
 data Options {
-  seed: Int?,        // which pancakes to make, if not new ones
-  level: Level = 1,  // the level to start at
+  seed: Int?,       // which pancakes to make, if not the last ones
+  level: Level?,    // the level to start at, if not the one that was left
+  is_new: Bool,     // start a seed that hasn't been played
+  save: cli.File?,  // where to keep progress, if not in ~/.fair-cuts-of-pancake
+  no_save: Bool,    // read and write no save
+}
+  where not is_new or seed is none, "--new can't be used with --seed",
+    not no_save or save is none, "--save can't be used with --no-save"
+
+Options is cli.Cli {
+  seed as "--seed N", level as "--level N", is_new as "--new", save as "--save FILE"
 }
 
-Options is cli.Cli { seed as "--seed N", level as "--level N" }
+fn Options.seed_choice(self) -> SeedChoice {
+  if @seed is some(seed) { :numbered(seed) } else if @is_new { :unused } else { :last }
+}
 
 // A fresh seed is short enough to write down.
 const fresh_seeds = 1_000_000
@@ -36,13 +50,21 @@ fn color_support() -> ColorSupport {
   if detected is :ansi16 and has_256 { :ansi256 } else { detected }
 }
 
+data State { app: App, autosave: Autosave }
+
+// Saving comes first, so the player never sees a change that's neither saved nor warned of.
+fn save_and_show(edit state: State, save: SaveFile?) {
+  if save is some(file) { state.autosave.catch_up(state.app, file) }
+  view.show(edit state.app, is_unsaved: state.autosave.failure is not none)
+}
+
 // Takes over the terminal, runs the view until it ends, and then puts the terminal back.
-fn run_on_screen(edit app: App) -> ui.Ending {
+fn run_on_screen(edit state: State, save: SaveFile?) -> ui.Ending {
   // The game reads single keys, so Esc and a quick letter after it are two keys.
   ui_options = ui.Options { uses_mouse: false, uses_alt: false, palette: color_support() }
   (ending, received) = terminal.full_screen(time_to_stop, screen => with ScreenIo = screen.io() {
-    ui.run(edit app, ui_options, (edit draft, edit provider) => with ui.View = edit provider {
-      view.show(edit draft)
+    ui.run(edit state, ui_options, (edit draft, edit provider) => with ui.View = edit provider {
+      save_and_show(edit draft, save)
     })
   })
 
@@ -51,18 +73,46 @@ fn run_on_screen(edit app: App) -> ui.Ending {
   ending
 }
 
-fn main() -> u8 {
-  options = cli.read<Options>("pancake") catch e { return cli.report(e) }
-  var app = App.new(options.seed else Random.below(fresh_seeds), options.level)
-  ending = run_on_screen(edit app) catch e {
+fn play(options: Options, save: SaveFile?) -> u8 {
+  found = if save is some(file) { file.found } else { Progress.new() }
+  seed = found.choose_seed(options.seed_choice(), Random.below(fresh_seeds))
+  var state = State {
+    app: App.resume(seed, found.open(seed, options.level)),
+    autosave: Autosave.new(),
+  }
+
+  ending = run_on_screen(edit state, save) catch e {
     return io.report(1, "pancake: can't use the terminal: {e}")
+  }
+
+  if state.autosave.failure is some(failure) {
+    io.print_error("pancake: Not saved: your latest changes are lost ({failure.unquoted()})")
   }
 
   match ending {
     :quit => {
-      Console.print("To come back to this pancake, add --seed {app.seed} --level {app.level}")
+      Console.print("To come back to this pancake, add --seed {seed} --level {state.app.level}")
       0
     }
     :interrupted => 130  // as a shell reports Ctrl-C
   }
+}
+
+fn refuse_to_start(problem: Str) -> u8 {
+  io.print_error("pancake: {problem}")
+  io.print_error(
+    "Use --save FILE to keep your progress elsewhere, or --no-save to play without it."
+  )
+  1
+}
+
+fn main() -> u8 {
+  options = cli.read<Options>("pancake") catch e { return cli.report(e) }
+  if options.no_save { return play(options, none) }
+
+  path = options.save?.path()
+    else (settings.path("HOME/.fair-cuts-of-pancake") catch e { return refuse_to_start("{e}") })
+    else return refuse_to_start("there's no home folder for the save, since HOME isn't set")
+  save = SaveFile.open(path) catch trouble { return refuse_to_start(trouble.describe(path)) }
+  play(options, take save)
 }

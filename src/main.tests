@@ -1,11 +1,18 @@
 // These tests run the real main on a fake terminal. Time is simulated, so waiting takes no time.
 import sockets { FakeSignals }
-import system { FakeEnv, FakeLog, FakeStdin, FakeStdout }
+import system { FakeDisk, FakeEnv, FakeLog, FakeStdin, FakeStdout }
 import unix { FakeTerminal }
 import extra/tui
 import ./screens
 
-with Env = FakeEnv.new(),
+fn env_with_home() -> FakeEnv {
+  var env = FakeEnv.new()
+  env.vars["HOME"] = "/here"
+  env
+}
+
+with Env = env_with_home(),
+  Fs, Disk, FileInfo, FileControl = FakeDisk.new(),
   Log = FakeLog.new(),
   Signals = FakeSignals.new(),
   Stdin = FakeStdin { input: [], stays_open: true },
@@ -53,7 +60,7 @@ test "a level that doesn't exist is refused" {
 // Solves a pancake for eight and quits, and returns the last screen that the terminal showed.
 fn solved_screen(variables: [(Str, Str)]) -> tui.Frame {
   Env.vars = Map.of(variables, ((name, value)) => (name, value))
-  Env.arguments = ["--seed", "3", "--level", "7"]
+  Env.arguments = ["--seed", "3", "--level", "7", "--no-save"]
   Stdout.out = []
   Stdin.after(1s, "goejbmbj")
   Stdin.after(2s, "q")

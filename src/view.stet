@@ -15,28 +15,34 @@ import ./stars { Award }
 const good_news = Style { color: :green, bold: true }
 const warning = Style { color: :red, bold: true }
 
-const title = Run { text: " Fair Cuts of Pancake", style: Style { bold: true } }
+const usual_title = Run { text: " Fair Cuts of Pancake", style: Style { bold: true } }
+
+// This takes the title's place, since the longest top line has no room for both.
+const not_saved = Run { text: " Not saved ", style: Style { ..warning, reverse: true } }
 
 // The title, the status and the keys take a row each.
 const rows_of_text = 3
 
 // This runs again after every key, so the state changes only inside a handler.
-pub fn show(edit app: App) {
+pub fn show(edit app: App, is_unsaved: Bool = false) {
   if is_letter_pressed('Q') { ui.quit() }
+  title = if is_unsaved { not_saved } else { usual_title }
   ui.with_size((columns, rows) => {
-    zoom = Zoom.largest_within(columns - order_list.width - 1, rows - rows_of_text)
-      else return ui.text(
+    zoom = Zoom.largest_within(columns - order_list.width - 1, rows - rows_of_text) else {
+      if is_unsaved { ui.styled_text([not_saved]) }
+      return ui.text(
         "The pancake needs a terminal of 80 by 24. Make this one larger, or press Q to quit."
       )
+    }
 
     width = zoom.columns() + 1 + order_list.width
     height = zoom.rows() + rows_of_text
     padding = ((columns - width) / 2, (rows - height) / 2)
     if app.marked_level is some(marked) {
-      ui.column(padding: padding, () => show_levels(app, marked, height))
+      ui.column(padding: padding, () => show_levels(app, title, marked, height))
       handle_list_keys(edit app, marked)
     } else {
-      ui.column(padding: padding, () => show_table(app, zoom))
+      ui.column(padding: padding, () => show_table(app, title, zoom))
       handle_keys(edit app)
     }
   })
@@ -44,7 +50,7 @@ pub fn show(edit app: App) {
   if app.is_reading_help { show_help(edit app) }
 }
 
-fn show_table(app: App, zoom: Zoom) {
+fn show_table(app: App, title: Run, zoom: Zoom) {
   ui.styled_text(
     [
       title,
@@ -68,7 +74,7 @@ fn show_table(app: App, zoom: Zoom) {
   show_keys("A-P notch  ←→ Space aim  U undo  ? hint  [ ] level  S list  Tab help  Q quit")
 }
 
-fn show_levels(app: App, marked: Level, rows: Int) {
+fn show_levels(app: App, title: Run, marked: Level, rows: Int) {
   ui.styled_text([title, Run { text: "   {level_list.summary(app)}" }], wraps: false)
   level_list.show(app, marked, rows - 2)  // The title and the keys take a row each.
   show_keys("↑↓ move  Enter go to the level  Esc or S close  Q quit")

@@ -612,3 +612,15 @@ test "a level whose saved cuts and hints were all dropped is new" {
   var app = App.resume(8, SeedProgress { level: each(1, 7), attempts })
   expect level_rows(type_keys(edit app, "s"))[6].ends_with("level 7 new")
 }
+
+test "Not saved shows on every screen, and hides nothing else on the longest top line" {
+  var app = App.new(Int.min_value(), Int.max_value())
+  _ = type_keys(edit app, app.game.puzzle.hidden_cuts.map(cut => cut_name(cut)).join("") + "????")
+  var session = ui.Session.new(each(small_screen, large_screen, (79, 24)))
+  session.send_keys(each("", "s", "\t"))
+  frame = session.render((edit provider) => with ui.View = edit provider {
+    show(edit app, is_unsaved: true)
+  })
+
+  expect top_line(frame.text()).contains("Not saved") and not frame.text().contains("…")
+}

@@ -1,0 +1,203 @@
+// These tests run the real main several times, on a simulated machine with one disk.
+import extra/tui
+import server/scenarios {
+  HostProcess, becomes_true, main_host, read_file, run_command, start_command, wait, write_file,
+}
+import ./main
+
+const save = "/here/.fair-cuts-of-pancake"
+const up = "\x1b[A"
+
+fn at_home(scene: fn()) {
+  scenarios.run(main.main, autostart: false, settings: ["HOME=/here"], scene)
+}
+
+fn screen(game: HostProcess) -> Text {
+  var pane = tui.Pane.new(80, 24, 0)
+  _ = pane.push(game.terminal_output().bytes)
+  pane.frame(0).text()
+}
+
+// Returns the screen after these keys.
+fn press(game: HostProcess, keys: Str) -> Text {
+  game.type_text(keys)
+  wait(1s)
+  screen(game)
+}
+
+fn start(arguments: Str) -> HostProcess {
+  game = start_command(arguments, has_terminal: true)
+  expect becomes_true(2s, () => screen(game).contains("guests served"))
+  game
+}
+
+// Plays one run, and returns its last screen.
+fn play(arguments: Str, keys: Str = "") -> Text {
+  game = start(arguments)
+  last = press(game, keys)
+  game.type_text("q")
+  expect game.wait_for_exit(1s) == 0
+  last
+}
+
+fn kill(game: HostProcess) {
+  game.signal(:kill)
+  expect game.wait_for_exit(1s) is not none
+}
+
+fn set_free_bytes(count: Int) {
+  main_host().edit_disk(disk => { disk.free_bytes = count })
+}
+
+fn has_all(text: Str, parts: [Str]) -> Bool { parts.all(part => text.contains(part)) }
+
+// Expects the game to exit with 1, and to say all of this.
+fn check_refused(arguments: Str, parts: [Str]) {
+  game = start_command(arguments, has_terminal: true)
+  expect game.wait_for_exit(2s) == 1
+  expect has_all(game.terminal_output(), parts) and game.terminal_output().contains("--no-save")
+}
+
+test "a run with no options carries on, and the last run's hint counts" with scenarios {
+  at_home(() => {
+    game = start("--seed 8 --level 3")
+    game.type_text("ci?{each("q", "\x03")}")
+    expect game.wait_for_exit(1s) is not none and read_file(save) is not none
+    expect has_all(play(""), ["level 3   hints E-M", "Cuts  C-I  ?-?"])
+    expect has_all(play("", "em"), ["with 1 hint! 2 stars.", "★★☆"])
+  })
+}
+
+test "the next run has the first win's stars" with scenarios {
+  at_home(() => {
+    _ = play("--seed 8 --level 1", "ci?udj")
+    expect has_all(play(""), ["with no hints! 3 stars.", "★★★", "Cuts  D-J", "hints D-J"])
+  })
+}
+
+test "each seed comes back at the level where it was left" with scenarios {
+  at_home(() => {
+    _ = play("--seed 8", "ci\r??fpci\rci")
+    game = start("--level 40")
+    list = press(game, "?s")
+    expect list.count("level ") == 8 + 1  // The line of keys has the word too.
+    expect has_all(list, [
+      "seed 8   4 stars in all",
+      "level 1    ★★★",
+      "level 2    ★☆☆",
+      "level 3    started",
+      "level 4    new",
+      "level 7    new",
+      "> level 40   started",
+    ])
+
+    expect press(game, "ho") == list
+    expect has_all(press(game, "{up.repeat(5)}\r"), ["level 3\n", "Cuts  C-I  ?-?"])
+    game.type_text("q")
+    expect game.wait_for_exit(1s) == 0
+
+    expect has_all(play("--seed 9"), ["level 1\n", "Cuts  ?-?"])
+    expect play("", "s").contains("seed 9   0 stars in all")
+    expect has_all(play("--seed 8"), ["level 3\n", "Cuts  C-I  ?-?"])
+
+    before = read_file(save)
+    expect has_all(play("--seed 8 --no-save"), ["level 1\n", "Cuts  ?-?"])
+    expect play("--seed 8 --no-save", "?][").contains("hints D-J")
+    expect read_file(save) == before
+  })
+}
+
+test "--new starts another seed, and keeps the others" with scenarios {
+  at_home(() => {
+    _ = play("--seed 8", "ci]")
+    (arguments, row) = each(("--new", "> level 1 "), ("--new --level 5", "> level 5 "))
+    list = play(arguments, "s")
+    expect has_all(list, ["0 stars in all", row]) and not list.contains("seed 8 ")
+    expect play("", "s") == list
+    expect has_all(play("--seed 8", "s"), ["3 stars in all", "> level 2 "])
+  })
+}
+
+test "options that clash are refused, and make no save" with scenarios {
+  at_home(() => {
+    result = run_command(each("--new --seed 8", "--save other --no-save"))
+    expect result.exit_code == 2 and result.stderr.contains("can't be used with")
+    expect main_host().edit_disk(disk => disk.files.is_empty())
+  })
+}
+
+test "the game doesn't start with a save that's damaged, or can't be read or created"
+    with scenarios {
+  at_home(() => {
+    _ = play("--seed 8", "ci")
+    good = read_file(save) else panic("there's no save")
+    damaged = if each(true, false) { "hello" } else { good.first_bytes(good.size / 2) }
+    write_file(save, damaged)
+    check_refused("", ["{save} is damaged"])
+    expect read_file(save) == damaged
+
+    check_refused("--save nowhere/save", ["nowhere/save can't be created"])
+    check_refused("--save /here", ["/here can't be read"])
+
+    write_file(save, "")
+    expect play("").contains("level 1\n")
+  })
+}
+
+test "with no home folder, it needs --save or --no-save" with scenarios {
+  scenarios.run(main.main, autostart: false, settings: [each("HOME=", "USER=ada")], () => {
+    check_refused("", ["no home folder", "--save FILE"])
+    _ = play("--no-save", "?")
+    expect main_host().edit_disk(disk => disk.files.is_empty())
+    _ = play("--save mine --seed 8", "?")
+    expect play("--save mine").contains("hints D-J")
+  })
+}
+
+test "one copy has a save at a time, and one that's killed locks nobody out" with scenarios {
+  at_home(() => {
+    first = start("--seed 8 --level 7")
+    _ = press(first, "fo")
+    check_refused(each("", "--seed 9"), ["{save} is in use"])
+    _ = play("--save other", "?")
+    _ = play("--no-save", "?")
+
+    _ = press(first, "ci")
+    kill(first)
+    expect has_all(play(""), ["level 7\n", "Cuts  F-O  C-I  ?-?"])
+  })
+}
+
+test "on a full disk I play on, and Not saved shows until a change is saved" with scenarios {
+  at_home(() => {
+    game = start("--seed 8 --level 7")
+    expect not press(game, "fo").contains("Not saved")
+    set_free_bytes(0)
+    expect has_all(press(game, "ci"), ["Cuts  F-O  C-I  ?-?", "Not saved"])
+    if each(true, false) {
+      kill(game)
+      expect play("").contains("Cuts  F-O  ?-?") and not play("").contains("Not saved")
+      expect has_all(play("--level 2"), ["level 2\n", "Not saved"])
+    } else {
+      set_free_bytes(1_000_000)
+      expect press(game, "s\rae").contains("Not saved")  // None of that is a change.
+      expect not press(game, "do").contains("Not saved")
+      kill(game)
+      expect play("").contains("Cuts  F-O  C-I  D-O  ?-?")
+    }
+  })
+}
+
+test "quitting says so if the last change wasn't saved" with scenarios {
+  at_home(() => {
+    game = start("--seed 8 --level 7")
+    is_full = each(true, false)
+    if is_full { set_free_bytes(0) }
+    _ = press(game, "fo")
+    if each(true, false) { game.type_text(each("q", "\x03")) } else { game.signal(:term) }
+    expect game.wait_for_exit(1s) is not none
+    (_, some(farewell)) =
+      game.terminal_output().cut_text("\x1b[?1049l") else panic("it's on screen")
+    expect farewell.contains("Not saved") == is_full
+  })
+}
