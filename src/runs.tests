@@ -1,4 +1,6 @@
 // These tests run the real main several times, on a simulated machine with one disk.
+import sim
+import tasks
 import extra/tui
 import server/scenarios {
   HostProcess, becomes_true, main_host, read_file, run_command, start_command, wait, write_file,
@@ -12,11 +14,13 @@ fn at_home(scene: fn()) {
   scenarios.run(main.main, autostart: false, settings: ["HOME=/here"], scene)
 }
 
-fn screen(game: HostProcess) -> Text {
+fn frame(game: HostProcess) -> tui.Frame {
   var pane = tui.Pane.new(80, 24, 0)
   _ = pane.push(game.terminal_output().bytes)
-  pane.frame(0).text()
+  pane.frame(0)
 }
+
+fn screen(game: HostProcess) -> Text { frame(game).text() }
 
 // Returns the screen after these keys.
 fn press(game: HostProcess, keys: Str) -> Text {
@@ -199,5 +203,64 @@ test "quitting says so if the last change wasn't saved" with scenarios {
     (_, some(farewell)) =
       game.terminal_output().cut_text("\x1b[?1049l") else panic("it's on screen")
     expect farewell.contains("Not saved") == is_full
+  })
+}
+
+test "after a kill, the cuts and colors are back, with nothing half picked or refused"
+    with scenarios {
+  at_home(() => {
+    game = start("--seed 8 --level 7")
+    _ = press(game, "fociaa")  // This leaves the knife where a run starts it.
+    before = frame(game)
+    expect press(game, "ae").contains("would go through") and press(game, "d").contains("From D")
+    kill(game)
+
+    next = start("")
+    expect frame(next).runs() == before.runs() and screen(next).contains("Cuts  F-O  C-I  ?-?")
+    expect has_all(press(next, "u"), ["Lifted C-I.", "Cuts  F-O  ?-?"])
+  })
+}
+
+// Returns how many of two moves a screen shows: a hint, and then a cut.
+fn moves_on(shown: Str) -> Int {
+  Int(shown.contains("hints F-P")) + Int(shown.contains("Cuts  F-P"))
+}
+
+test "whatever fails, a pancake comes back as last seen, unless it said Not saved" with scenarios {
+  set_time_limit(120s)
+  at_home(() => {
+    _ = play("--seed 8", "ci]")
+    game = start("")
+    var promised = 0
+    simulate(() => {
+      for keys in ["?", "fp"] {
+        if game.exit_code() is not none { break }
+        shown = press(game, keys)
+        if not shown.contains("Not saved") { promised = max(promised, moves_on(shown)) }
+      }
+    })
+
+    // A move may have been saved and not yet shown, so there can be more.
+    kill(game)
+    next = start("")
+    expect moves_on(screen(next)) >= promised
+    expect has_all(press(next, "s"), ["level 1   ★★★", "> level 2"])
+  })
+}
+
+test "of several copies that start at once, just one plays" with scenarios {
+  at_home(() => {
+    if each(true, false) { _ = play("--seed 8") }
+    copies = simulate(only: [], () => {
+      started = tasks.map_index(3, seed => start_command("--seed {seed}", has_terminal: true))
+      wait(1m)
+      started
+    })
+
+    [playing] = copies.filter(game => game.exit_code() is none) else panic("it isn't just one")
+    expect copies.count(game => game.exit_code() == 1 and screen(game).contains("in use")) == 2
+    list = press(playing, "?s")
+    kill(playing)
+    expect play("", "s") == list
   })
 }
