@@ -38,7 +38,9 @@ const time_to_unlock = 500ms
 pub fn SaveFile.open(path: Path) -> SaveFile fails Trouble {
   existing = io.stat(path) catch e { fail Trouble.unreadable(e) }
   if existing is some(stat) and stat.kind is not :file {
-    fail Trouble.unreadable(io.error(path, :not_file))
+    fail Trouble.unreadable(
+      io.error(path, if stat.kind is :folder { :is_folder } else { :not_file })
+    )
   }
 
   lock = lock_beside(path) catch e {

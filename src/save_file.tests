@@ -40,7 +40,7 @@ test "a save that can't be read isn't taken for a missing one" {
 
 test "a folder or a device isn't a save" {
   io.make_folders("folder")
-  expect SaveFile.open("folder") fails :unreadable(_)
+  expect SaveFile.open("folder") fails :unreadable(io.Error { reason: :is_folder, .. })
   expect SaveFile.open("/dev/null") fails :unreadable(_)
   expect io.list_names(".") == ["folder"]
 }
