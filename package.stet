@@ -5,4 +5,4 @@ limits src/main.stet
   may run nothing
   // It edits just the save and the lock beside it. No narrower line can name the lock of --save FILE.
   may edit anything
-  only src/save_file may use files
+  only src/save_file, test/run may use files

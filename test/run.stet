@@ -1,6 +1,8 @@
 // Plays the built program, PROGRAM, on a terminal of its own: it solves a pancake of the hardest
-// kind by reading the hints from the screen, moves on to the next, and quits.
+// kind by reading the hints from the screen, and moves on to the next. It's then killed, and
+// another run carries on and quits. The save has 100,000 other pancakes in it.
 import exec
+import io
 import net
 import settings
 import tasks
@@ -20,20 +22,59 @@ fn hinted_cut(screen: Str) -> Text {
   rest.first_bytes(3)
 }
 
-fn main() {
+fn large_save() -> Text {
+  attempt = `{"cuts":[{"from":0,"to":1}],"hints":[],"award":{"stars":2,"hints_seen":1}}`
+  attempts = List.filled_by(100, index => "[{index + 1},{attempt}]").join(",")
+  seeds = List.filled_by(1000, seed => "[{seed},\{\"level\":1,\"attempts\":[{attempts}]}]")
+  "\{\"seeds\":[{seeds.join(",")}]}"
+}
+
+fn start() -> exec.Child {
   program = settings.text("PROGRAM") else panic("PROGRAM isn't set")
   options = exec.Start {
     input: :terminal,
     output: :terminal,
+    error: :terminal,
     rows: 24,
     columns: 80,
     input_permit: exec.any_input(),
   }
 
-  :started(child) = exec.start("{program} --no-save", options) else panic("it didn't start")
+  :started(child) = exec.start("{program} --save save", options) else panic("it didn't start")
+  child
+}
+
+fn check_exit(child: exec.Child, terminal: net.Conn, code: Int) {
+  // Read to the end, since it can't end while the terminal's buffer is full.
+  while tasks.limit_waits(10s, () => terminal.next()) is not none {}
+  if exec.wait_for_end(child) != :exited(code) { panic("it didn't exit with {code}") }
+}
+
+fn check_in_use() {
+  child = start()
   terminal = Exec.stream(child, :input) else panic("it has no terminal")
   var screen = tui.Pane.new(80, 24, 0)
-  wait_for(terminal, edit screen, "0 of 2 guests served")
+  wait_for(terminal, edit screen, "is in use")
+  check_exit(child, terminal, 1)
+}
+
+fn carry_on() {
+  child = start()
+  terminal = Exec.stream(child, :input) else panic("it has no terminal")
+  var screen = tui.Pane.new(80, 24, 0)
+  wait_for(terminal, edit screen, "level 8")
+  terminal.add("[".bytes)
+  wait_for(terminal, edit screen, "Everyone is served, with 4 hints! 1 star.")
+  terminal.add("q".bytes)
+  check_exit(child, terminal, 0)
+}
+
+fn main() {
+  io.save("save", large_save())
+  child = start()
+  terminal = Exec.stream(child, :input) else panic("it has no terminal")
+  var screen = tui.Pane.new(80, 24, 0)
+  wait_for(terminal, edit screen, " of 2 guests served")
   terminal.add("]]]]]]".bytes)
   wait_for(terminal, edit screen, "level 7")
   for laid in 1..=4 {
@@ -46,9 +87,9 @@ fn main() {
   wait_for(terminal, edit screen, "Everyone is served, with 4 hints!")
   terminal.add("\r".bytes)
   wait_for(terminal, edit screen, "level 8")
-  terminal.add("q".bytes)
 
-  // Read to the end, since it can't end while the terminal's buffer is full.
-  while tasks.limit_waits(10s, () => terminal.next()) is not none {}
-  if not exec.wait_for_end(child) is :exited(0) { panic("it didn't end cleanly") }
+  check_in_use()
+  _ = exec.stop(child, :kill, 5s)
+  carry_on()
+  if io.read_text("save").count(`"stars"`) != 100_001 { panic("some stars were lost") }
 }
