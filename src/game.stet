@@ -3,9 +3,9 @@ part proofs/game
 
 import ./geometry { Cut, goes_through }
 import ./pieces { Tally, Topping, tally_pieces }
-import ./puzzle { Puzzle, are_clean }
+import ./puzzle { Puzzle, are_clean, serves_everyone }
 import ./serving { Plate, favors_earlier, is_fair, serve, served }
-import ./stars { Award }
+import ./stars { Award, is_earned }
 
 pub type Game {
   pub readonly puzzle: Puzzle,
@@ -18,8 +18,22 @@ pub type Game {
   claim @cuts.size <= @puzzle.hidden_cuts.size
   claim are_clean(@cuts, @puzzle.toppings)
   claim every hint in @hints { @puzzle.hidden_cuts.has(hint) }
+  claim @hints.all_distinct(hint => hint)
+  claim if serves_everyone(@cuts, @puzzle.toppings, @puzzle.orders) { @award is not none }
 
-pub fn Game.new(take puzzle: Puzzle) -> Game { Game { puzzle } }
+  // No move makes the game forget a hint, and only the first win sets the stars.
+  claim every method {
+    (old @hints).is_prefix_of(@hints) and is_award_right(self, old @award)
+  }
+
+spec fn is_award_right(game: Game, earlier: Award?) -> Bool {
+  if earlier is not none { return game.award == earlier }
+  award = game.award else return true
+  serves_everyone(game.cuts, game.puzzle.toppings, game.puzzle.orders)
+    and is_earned(award, game.hints, game.puzzle.hidden_cuts)
+}
+
+pub fn Game.new(take puzzle: Puzzle) -> Game { Game.resume(puzzle, Attempt {}) }
 
 // What's kept of a game. One that comes from a save may hold anything.
 pub data Attempt { cuts: List<Cut> = [], hints: List<Cut> = [], award: Award? = none }
@@ -30,18 +44,72 @@ pub fn Game.attempt(self) -> Attempt { Attempt { cuts: @cuts, hints: @hints, awa
 
 // Carries on from an attempt, without any cut or hint that this puzzle wouldn't allow.
 pub fn Game.resume(take puzzle: Puzzle, attempt: Attempt) -> Game {
-  var game = Game { puzzle, award: attempt.award }
-  for hint in attempt.hints {
-    if game.puzzle.hidden_cuts.has(hint) { game.hints.push_unique(hint) }
+  claim result.puzzle == old puzzle and is_award_right(result, attempt.award)
+  claim every hint: Cut {
+    result.hints.has(hint) == (attempt.hints.has(hint) and result.puzzle.hidden_cuts.has(hint))
   }
 
-  // This doesn't call `lay`, since the first few cuts may win though they were never alone.
-  for cut in attempt.cuts {
-    if game.refusal(cut) is none { game.cuts.push(cut) }
+  claim every cut in result.cuts { attempt.cuts.has(cut) }
+  claim if are_allowed_hints(attempt.hints, result.puzzle) { result.hints == attempt.hints }
+  claim if are_allowed_cuts(attempt.cuts, result.puzzle) { result.cuts == attempt.cuts }
+
+  // The cuts aren't laid one by one, since the first few may win though they were never alone.
+  cuts = allowed_cuts(attempt.cuts, puzzle)
+  hints = allowed_hints(attempt.hints, puzzle)
+  award = attempt.award else award_if_won(puzzle, cuts, hints)
+  Game { puzzle, cuts, hints, award }
+}
+
+spec fn are_allowed_cuts(cuts: [Cut], puzzle: Puzzle) -> Bool {
+  cuts.size <= puzzle.hidden_cuts.size and are_clean(cuts, puzzle.toppings)
+}
+
+fn allowed_cuts(saved: [Cut], puzzle: Puzzle) -> List<Cut> {
+  claim are_allowed_cuts(result, puzzle) and every cut in result { saved.has(cut) }
+  claim if are_allowed_cuts(saved, puzzle) { result == saved }
+
+  var cuts = List<Cut>()
+  for index, cut in saved {
+    invariant are_allowed_cuts(cuts, puzzle) and every kept in cuts { saved.has(kept) }
+    invariant if are_allowed_cuts(saved, puzzle) { cuts == saved[..index] }
+
+    is_clear = puzzle.toppings.all(topping => not cut.touches(topping.center))
+    if is_clear and cuts.size < puzzle.hidden_cuts.size { cuts.push_unique(cut) }
   }
 
-  game.award_first_win()
-  game
+  cuts
+}
+
+spec fn are_allowed_hints(hints: [Cut], puzzle: Puzzle) -> Bool {
+  hints.all_distinct(hint => hint) and every hint in hints { puzzle.hidden_cuts.has(hint) }
+}
+
+fn allowed_hints(saved: [Cut], puzzle: Puzzle) -> List<Cut> {
+  claim are_allowed_hints(result, puzzle)
+  claim every hint: Cut {
+    result.has(hint) == (saved.has(hint) and puzzle.hidden_cuts.has(hint))
+  }
+
+  claim if are_allowed_hints(saved, puzzle) { result == saved }
+
+  var hints = List<Cut>()
+  for index, hint in saved {
+    invariant are_allowed_hints(hints, puzzle)
+    invariant every cut: Cut {
+      hints.has(cut) == (saved[..index].has(cut) and puzzle.hidden_cuts.has(cut))
+    }
+
+    invariant if are_allowed_hints(saved, puzzle) { hints == saved[..index] }
+
+    if puzzle.hidden_cuts.has(hint) { hints.push_unique(hint) }
+  }
+
+  hints
+}
+
+fn award_if_won(puzzle: Puzzle, cuts: [Cut], hints: [Cut]) -> Award? {
+  if not serves_everyone(cuts, puzzle.toppings, puzzle.orders) { return none }
+  Award.for_hints(hints, puzzle.hidden_cuts)
 }
 
 // The player has as many cuts as the pancake was made from.
@@ -65,12 +133,6 @@ pub fn Game.topping_in_the_way(self, cut: Cut) -> Topping? {
 
 pub type Refusal = through(Topping) | already_laid | no_cuts_left
 
-fn Game.refusal(self, cut: Cut) -> Refusal? {
-  if @cuts.has(cut) { return :already_laid }
-  if @topping_in_the_way(cut) is some(topping) { return :through(topping) }
-  if @cuts.size == @cuts_allowed() { :no_cuts_left } else { none }
-}
-
 pub fn Game.lay(edit self, cut: Cut) {
   claim succeeds
     == ((old @cuts).size < @puzzle.hidden_cuts.size
@@ -83,9 +145,11 @@ pub fn Game.lay(edit self, cut: Cut) {
   claim @cuts == if succeeds { old @cuts + [cut] } else { old @cuts }
   claim @puzzle == old @puzzle and @hints == old @hints
 
-  if @refusal(cut) is some(refusal) { fail refusal }
+  if @cuts.has(cut) { fail Refusal.already_laid }
+  if @topping_in_the_way(cut) is some(topping) { fail Refusal.through(topping) }
+  if @cuts.size == @cuts_allowed() { fail Refusal.no_cuts_left }
   @cuts.push(cut)
-  @award_first_win()
+  @award = @award else award_if_won(@puzzle, @cuts, @hints)
 }
 
 // Takes back a cut, if it has been laid.
@@ -99,11 +163,7 @@ pub fn Game.lift(edit self, cut: Cut) {
   claim @puzzle == old @puzzle and @hints == old @hints
 
   if @cuts.find(cut) is some(index) { @cuts.remove(index) }
-  @award_first_win()
-}
-
-fn Game.award_first_win(edit self) {
-  if @award is none and @is_won() { @award = Award.for_hints(@hints, @puzzle.hidden_cuts) }
+  @award = @award else award_if_won(@puzzle, @cuts, @hints)
 }
 
 // Reveals one more hidden cut, and prefers one that the player hasn't found. Returns none once
@@ -154,5 +214,5 @@ pub fn Game.is_won(self) -> Bool {
     puzzle.order_of_cuts_is_ignored(@puzzle.hidden_cuts, @cuts, @puzzle.toppings, @puzzle.orders)
   }
 
-  puzzle.serves_everyone(@cuts, @puzzle.toppings, @puzzle.orders)
+  serves_everyone(@cuts, @puzzle.toppings, @puzzle.orders)
 }

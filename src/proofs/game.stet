@@ -1,4 +1,4 @@
-// A rule that takes several moves to state. The program never calls this.
+// Rules that take several moves to state. The program never calls these.
 part of game
 
 // Once every hint has been shown, a player who starts from an uncut pancake can lay the hinted cuts
@@ -20,4 +20,9 @@ pub fn hints_win(take game: Game, order: [Cut]) -> Bool {
   }
 
   played.is_won()
+}
+
+// A game that's put away comes back with the same cuts and hints, in order, and the same stars.
+pub proof fn resuming_loses_nothing(game: Game) {
+  claim Game.resume(game.puzzle, game.attempt()) == game
 }
