@@ -43,8 +43,18 @@ pub fn App.resume(seed: Int, saved: SeedProgress) -> App {
 
 pub fn App.progress(self) -> SeedProgress { SeedProgress { level: @level, attempts: @attempts() } }
 
+spec fn App.has_level_once(self) -> Bool { not @other_levels.has(@level) }
+
+spec fn App.attempt_at(self, level: Level) -> Attempt {
+  if level == @level { @game.attempt() } else { @other_levels.get(level) else Attempt {} }
+}
+
 // Returns every level of this seed that has cuts, hints or stars.
 pub fn App.attempts(self) -> Map<Level, Attempt> {
+  claim if @has_level_once() {
+    every level: Level { (result.get(level) else Attempt {}) == @attempt_at(level) }
+  }
+
   var attempts = @other_levels
   current = @game.attempt()
   if not current.is_blank() { attempts[@level] = current }
@@ -53,6 +63,13 @@ pub fn App.attempts(self) -> Map<Level, Attempt> {
 
 // Opens a level as it was left.
 pub fn App.go_to(edit self, level: Level) {
+  claim @seed == old @seed and @level == level and @has_level_once()
+  claim if (old self).has_level_once() {
+    @game == Game.resume(cook(@seed, level), (old self).attempt_at(level)) and every other: Level {
+      other == level or @attempt_at(other) == (old self).attempt_at(other)
+    }
+  }
+
   var other_levels = @attempts()
   attempt = other_levels.swap_remove(level) else Attempt {}
   self = App { seed: @seed, level, game: Game.resume(cook(@seed, level), attempt), other_levels }

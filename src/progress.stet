@@ -19,7 +19,15 @@ pub fn Progress.decode(saved: [u8]) -> Progress? {
   json.decode_saved<Progress>(saved) catch _ { none }
 }
 
+// What's written is never taken for a damaged save, and reads back the same.
+claim every progress: Progress { Progress.decode(progress.encode()) == progress }
+
 pub fn Progress.record(edit self, seed: Int, take latest: SeedProgress) {
+  claim @last_seed == seed and @seeds.get(seed) == old latest
+  claim every other: Int {
+    other == seed or @seeds.get(other) == (old @seeds).get(other)
+  }
+
   @last_seed = seed
   @seeds[seed] = latest
 }
@@ -28,6 +36,8 @@ pub type SeedChoice = last | unused | numbered(Int)
 
 // If there's no seed to go back to, this takes the first unused one from `random_seed` on.
 pub fn Progress.choose_seed(self, choice: SeedChoice, random_seed: Int) -> Int {
+  claim if choice is :unused { not @seeds.has(result) }
+
   if choice is :numbered(seed) { return seed }
   if choice is :last and @last_seed is some(seed) { return seed }
 

@@ -36,6 +36,13 @@ const time_to_unlock = 500ms
 
 // Starts a save if it's missing or empty, and otherwise leaves it untouched.
 pub fn SaveFile.open(path: Path) -> SaveFile fails Trouble {
+  claim before io.read(_, _) { lock_beside returned _ }
+  claim if fails Trouble.damaged or fails Trouble.in_use or fails Trouble.unreadable(_) {
+    io.save never called
+  }
+
+  claim never uses files except [files.read, lock_beside, io.save]
+
   existing = io.stat(path) catch e { fail Trouble.unreadable(e) }
   if existing is some(stat) and stat.kind is not :file {
     fail Trouble.unreadable(
