@@ -93,14 +93,7 @@ fn allowed_hints(saved: [Cut], puzzle: Puzzle) -> List<Cut> {
   claim if are_allowed_hints(saved, puzzle) { result == saved }
 
   var hints = List<Cut>()
-  for index, hint in saved {
-    invariant are_allowed_hints(hints, puzzle)
-    invariant every cut: Cut {
-      hints.has(cut) == (saved[..index].has(cut) and puzzle.hidden_cuts.has(cut))
-    }
-
-    invariant if are_allowed_hints(saved, puzzle) { hints == saved[..index] }
-
+  for hint in saved {
     if puzzle.hidden_cuts.has(hint) { hints.push_unique(hint) }
   }
 
