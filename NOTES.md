@@ -2,7 +2,7 @@
 
 ## Open questions
 The owner may want these otherwise.
-- **Does a hint count if it was never saved?** It counts in that run. But a hint that's seen under "Not saved" or `--no-save` is unknown to the next run, so rule 8 only covers what was saved. The other way would be to refuse hints then, against rule 6.
+- **Does a hint count if it was never saved?** It counts in that run. But a hint or a win under `--no-save`, or in a run that ends on "Not saved", is unknown to the next run, so rule 8 only covers what was saved. The other way would be to refuse hints then, against rule 6.
 - **Should the game start if its save can be read, but not written?** It does, as on a full disk, and shows "Not saved" once there's something to save. It doesn't start if there's no save yet and none can be written.
 
 ## Rules that must always hold
