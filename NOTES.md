@@ -2,8 +2,8 @@
 
 ## Open questions
 The owner may want these otherwise.
-- **Does a hint count if it was never saved?** It counts in that run. But a hint or a win under `--no-save`, or in a run that ends on "Not saved", is unknown to the next run, so rule 8 only covers what was saved. The other way would be to refuse hints then, against rule 6.
-- **Should the game start if its save can be read, but not written?** It does, as on a full disk, and shows "Not saved" once there's something to save. It doesn't start if there's no save yet and none can be written.
+- **Do the hints that R cleared still count toward the stars?** They do, by rule 8, or anyone could read every hint, press R and earn three stars. So a win with no hints on the screen can say "with 2 hints".
+- **Is an unwon level "new" again once R has cleared its hints?** It stays "started", since those hints still count. If it only had cuts, it's new again.
 
 ## Rules that must always hold
 1. A topping is on the side of a cut where it really lies, however close the cut comes, and it counts on exactly one piece.
@@ -13,9 +13,11 @@ The owner may want these otherwise.
 5. Every pancake can be solved with the cuts that I'm given.
 6. A hint shows me one more of the hidden cuts, and following all the hints wins.
 7. No two pieces have the same color, on a terminal with the 256 colors that the game needs.
-8. A pancake's stars are set by all the hints that I saw before first winning it, in whatever run, and never change afterward.
+8. A pancake's stars are set by all the hints that I saw before first winning it, in whatever run, and never change afterward. That includes the hints that R cleared.
 9. However the game ends, even by being killed, every pancake comes back as I last saw it, unless it said "Not saved" or I chose `--no-save`.
 10. Each seed and level always gives the same pancake.
+11. Right after R, the pancake shows no cuts and no hints, and that's how I find it if I leave and come back, in this run or the next.
+12. R changes no other pancake.
 
 ## Other rules that a player would notice
 - For each of the three toppings, a guest wants an exact number (which may be none), wants at least some number, or doesn't mind. Every guest wants at least one topping, so a bare sliver serves nobody.
@@ -29,13 +31,18 @@ The owner may want these otherwise.
 - When several assignments serve the most guests, the guests earlier in the list are served. They may change pieces to make room for later ones.
 - Enter finishes a cut that's half picked, even if everyone is served.
 - A hint shows a hidden cut that the player hasn't laid, if there's one left to show. It doesn't lay it.
+- After R, hints are chosen as on an untouched pancake, and one that's seen again counts only once.
+- R doesn't ask first, and U brings nothing back. It drops a cut that's half picked or refused, and leaves the knife at its notch. The status says "Started over." until the next move, even if there was nothing to clear.
+- R does nothing while the help or the list is open, or the terminal is too small.
 - Any level can be reached without winning.
 - A pancake keeps its cuts and its hints in order, and its stars, but not a cut that's half picked or refused.
 - The first win, by laying or lifting a cut, earns three stars with no hints seen, one with all of them seen, and otherwise two. The win's message counts only the hints seen by then.
-- The list of levels has levels 1 to 7, the current one, and any other with cuts, hints or stars. Closing it leaves a half-picked cut as it was, and Enter drops that cut, even on the current level.
+- The list of levels has levels 1 to 7, the current one, and any other with cuts, stars or hints, even cleared ones. Closing it leaves a half-picked cut as it was, and Enter drops that cut, even on the current level.
 - Each change is saved as it happens, and so is opening a pancake. So a seed that was only looked at isn't new to `--new`.
+- Rules 8 and 11 only carry what was saved into the next run. A hint, a win or an R under `--no-save`, or one that's lost to "Not saved", counts just in its own run.
 - With no options the game opens the pancake that was left. A seed opens at the level where it was left, or level 1, and a level alone belongs to the last seed.
 - The game doesn't start, and exits with 1, if its save is damaged, can't be read, created or locked, or is in use, or if there's no home folder to keep it in. An empty save is as good as none.
+- If its save can be read but not written, as on a full disk, the game starts, and shows "Not saved" once there's something to save.
 - A save is damaged if it isn't in the game's format. It has no checksum, so an edit that keeps to the format is believed.
 - A saved cut or hint that its pancake wouldn't allow is dropped, and the stars stay. If the cuts that are left serve everyone, that's a win.
 - The save's lock is an empty file beside it, with `.lock` added to the name. It stays there, and locks nobody out once the game has ended.
