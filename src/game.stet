@@ -10,8 +10,10 @@ import ./stars { Award, is_earned }
 pub type Game {
   pub readonly puzzle: Puzzle,
   pub readonly cuts: List<Cut> = [],
-  // The hidden cuts that have been revealed.
+  // The hidden cuts that have been revealed, and are on show.
   pub readonly hints: List<Cut> = [],
+  // Every hint that starting over has cleared, even if it's on show again. They still cost stars.
+  pub readonly cleared_hints: List<Cut> = [],
   // What the first win earned. It stays, whatever happens to the cuts.
   pub readonly award: Award? = none,
 }
@@ -19,28 +21,45 @@ pub type Game {
   claim are_clean(@cuts, @puzzle.toppings)
   claim every hint in @hints { @puzzle.hidden_cuts.has(hint) }
   claim @hints.all_distinct(hint => hint)
+  claim are_allowed_hints(@cleared_hints, @puzzle)
   claim if serves_everyone(@cuts, @puzzle.toppings, @puzzle.orders) { @award is not none }
 
   // No move makes the game forget a hint, and only the first win sets the stars.
   claim every method {
-    (old @hints).is_prefix_of(@hints) and is_award_right(self, old @award)
+    is_award_right(self, old @award) and every cut: Cut {
+      if (old self).has_shown(cut) { @has_shown(cut) }
+    }
   }
+
+  // Only starting over takes a hint off the screen.
+  claim every method except [start_over] {
+    (old @hints).is_prefix_of(@hints) and @cleared_hints == old @cleared_hints
+  }
+
+spec fn Game.has_shown(self, cut: Cut) -> Bool { @hints.has(cut) or @cleared_hints.has(cut) }
 
 spec fn is_award_right(game: Game, earlier: Award?) -> Bool {
   if earlier is not none { return game.award == earlier }
   award = game.award else return true
   serves_everyone(game.cuts, game.puzzle.toppings, game.puzzle.orders)
-    and is_earned(award, game.hints, game.puzzle.hidden_cuts)
+    and is_earned(award, seen_hints(game.hints, game.cleared_hints), game.puzzle.hidden_cuts)
 }
 
 pub fn Game.new(take puzzle: Puzzle) -> Game { Game.resume(puzzle, Attempt {}) }
 
 // What's kept of a game. One that comes from a save may hold anything.
-pub data Attempt { cuts: List<Cut> = [], hints: List<Cut> = [], award: Award? = none }
+pub data Attempt {
+  cuts: List<Cut> = [],
+  hints: List<Cut> = [],
+  cleared_hints: List<Cut> = [],
+  award: Award? = none,
+}
 
 pub fn Attempt.is_blank(self) -> Bool { self == Attempt {} }
 
-pub fn Game.attempt(self) -> Attempt { Attempt { cuts: @cuts, hints: @hints, award: @award } }
+pub fn Game.attempt(self) -> Attempt {
+  Attempt { cuts: @cuts, hints: @hints, cleared_hints: @cleared_hints, award: @award }
+}
 
 // Carries on from an attempt, without any cut or hint that this puzzle wouldn't allow.
 pub fn Game.resume(take puzzle: Puzzle, attempt: Attempt) -> Game {
@@ -56,8 +75,9 @@ pub fn Game.resume(take puzzle: Puzzle, attempt: Attempt) -> Game {
   // The cuts aren't laid one by one, since the first few may win though they were never alone.
   cuts = allowed_cuts(attempt.cuts, puzzle)
   hints = allowed_hints(attempt.hints, puzzle)
-  award = attempt.award else award_if_won(puzzle, cuts, hints)
-  Game { puzzle, cuts, hints, award }
+  cleared_hints = allowed_hints(attempt.cleared_hints, puzzle)
+  award = attempt.award else award_if_won(puzzle, cuts, seen_hints(hints, cleared_hints))
+  Game { puzzle, cuts, hints, cleared_hints, award }
 }
 
 spec fn are_allowed_cuts(cuts: [Cut], puzzle: Puzzle) -> Bool {
@@ -98,6 +118,11 @@ fn allowed_hints(saved: [Cut], puzzle: Puzzle) -> List<Cut> {
   }
 
   hints
+}
+
+// A hint that was cleared and then revealed again counts once.
+fn seen_hints(on_show: [Cut], cleared: [Cut]) -> List<Cut> {
+  cleared + on_show.filter(hint => not cleared.has(hint))
 }
 
 fn award_if_won(puzzle: Puzzle, cuts: [Cut], hints: [Cut]) -> Award? {
@@ -142,7 +167,7 @@ pub fn Game.lay(edit self, cut: Cut) {
   if @topping_in_the_way(cut) is some(topping) { fail Refusal.through(topping) }
   if @cuts.size == @cuts_allowed() { fail Refusal.no_cuts_left }
   @cuts.push(cut)
-  @award = @award else award_if_won(@puzzle, @cuts, @hints)
+  @award = @award else award_if_won(@puzzle, @cuts, seen_hints(@hints, @cleared_hints))
 }
 
 // Takes back a cut, if it has been laid.
@@ -156,7 +181,7 @@ pub fn Game.lift(edit self, cut: Cut) {
   claim @puzzle == old @puzzle and @hints == old @hints
 
   if @cuts.find(cut) is some(index) { @cuts.remove(index) }
-  @award = @award else award_if_won(@puzzle, @cuts, @hints)
+  @award = @award else award_if_won(@puzzle, @cuts, seen_hints(@hints, @cleared_hints))
 }
 
 // Reveals one more hidden cut, and prefers one that the player hasn't found. Returns none once
@@ -179,6 +204,16 @@ pub fn Game.reveal_hint(edit self) -> Cut? {
   hint: Cut = try (secrets.first_where(cut => not @cuts.has(cut)) else secrets.first())
   @hints.push(hint)
   hint
+}
+
+// Lifts every cut, and takes the hints off the screen.
+pub fn Game.start_over(edit self) {
+  @cleared_hints = seen_hints(@hints, @cleared_hints)
+  @hints.clear()
+  @cuts.clear()
+
+  // As with any lift, this wins if what's left serves everyone, though that takes a lone guest.
+  @award = @award else award_if_won(@puzzle, @cuts, @cleared_hints)
 }
 
 // What lies on each piece, and which piece each guest has.

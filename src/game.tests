@@ -77,10 +77,12 @@ test "a cut or a hint that the pancake wouldn't allow is dropped, and the stars 
   game = Game.resume(sample_puzzle(), Attempt {
     cuts: [messy, across, across, trim, upright],
     hints: [trim, across, across, messy, upright],
+    cleared_hints: [upright, messy, upright, trim],
     award,
   })
 
-  expect game.attempt() == Attempt { cuts: [across, trim], hints: [across, upright], award }
+  expect game.attempt()
+    == Attempt { cuts: [across, trim], hints: [across, upright], cleared_hints: [upright], award }
 }
 
 test "resuming isn't a win just because the first of the cuts would be" {
@@ -91,4 +93,34 @@ test "resuming isn't a win just because the first of the cuts would be" {
 test "it's a win if the cuts that weren't dropped serve everyone" {
   game = Game.resume(sample_puzzle(), Attempt { cuts: [upright, messy, across], hints: [across] })
   expect game.award == Award { stars: 2, hints_seen: 1 }
+}
+
+test "starting over clears the cuts and the hints, and keeps the stars" {
+  var game = Game.new(sample_puzzle())
+  game.lay(upright)
+  expect game.reveal_hint() == across
+  game.lay(across)
+  game.start_over()
+  expect game.cuts == [] and game.hints == [] and game.award == Award { stars: 2, hints_seen: 1 }
+  expect game.reveal_hint() == upright and game.reveal_hint() == across
+}
+
+test "a cleared hint still costs stars, and counts once however often it's seen" {
+  (before, after, stars) = each((0, 0, 3), (1, 0, 2), (2, 2, 2), (1, 3, 2), (4, 0, 1), (4, 4, 1))
+  var game = Game.new(kitchen.cook(8, 7))
+  for _ in 0..before { _ = game.reveal_hint() }
+  for _ in 0..each(1, 2) { game.start_over() }
+  for _ in 0..after { _ = game.reveal_hint() }
+  for cut in copy game.puzzle.hidden_cuts { game.lay(cut) }
+  expect game.award == Award { stars, hints_seen: max(before, after) }
+}
+
+test "different hints from before and after starting over add up" {
+  var game = Game.new(sample_puzzle())
+  expect game.reveal_hint() == upright
+  game.start_over()
+  game.lay(upright)
+  expect game.reveal_hint() == across
+  game.lay(across)
+  expect game.award == Award { stars: 1, hints_seen: 2 }
 }

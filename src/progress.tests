@@ -1,10 +1,12 @@
 import ./samples { across, upright }
 import ./stars { Award }
+import ./geometry
 
-fn sample_progress() -> Progress {
+fn sample_progress(cleared_hints: [geometry.Cut] = [across]) -> Progress {
   won = Attempt {
     cuts: [across, upright],
     hints: [upright],
+    cleared_hints,
     award: Award { stars: 2, hints_seen: 1 },
   }
 
@@ -14,12 +16,18 @@ fn sample_progress() -> Progress {
   progress
 }
 
-// Players have saves like this one, so it has to go on opening.
-const sample_save =
+// Players have saves like these two, so they have to go on opening.
+const save_without_cleared_hints =
   `{"last_seed":8,"seeds":[[9,{"level":1,"attempts":[]}],[8,{"level":3,"attempts":[[2,{`
     + `"cuts":[{"from":4,"to":12},{"from":0,"to":8}],"hints":[{"from":0,"to":8}],`
     + `"award":{"stars":2,"hints_seen":1}}]]}]]}`
 
+const sample_save =
+  `{"last_seed":8,"seeds":[[9,{"level":1,"attempts":[]}],[8,{"level":3,"attempts":[[2,{`
+    + `"cuts":[{"from":4,"to":12},{"from":0,"to":8}],"hints":[{"from":0,"to":8}],`
+    + `"cleared_hints":[{"from":4,"to":12}],"award":{"stars":2,"hints_seen":1}}]]}]]}`
+
+expect Progress.decode(save_without_cleared_hints) == sample_progress(cleared_hints: [])
 expect sample_progress().encode() == sample_save
 expect Progress.decode(sample_save) == sample_progress()
 

@@ -264,3 +264,18 @@ test "of several copies that start at once, just one plays" with scenarios {
     expect play("", "s") == list
   })
 }
+
+// The game wrote this before a pancake could be started over.
+const earlier_save = `{"last_seed":8,"seeds":[[8,{"level":3,"attempts":[[2,{`
+  + `"cuts":[{"from":5,"to":15},{"from":2,"to":8}],"hints":[{"from":5,"to":15}],`
+  + `"award":{"stars":2,"hints_seen":1}}],`
+  + `[3,{"cuts":[{"from":2,"to":8}],"hints":[{"from":4,"to":12}]}]]}]]}`
+
+test "an earlier version's save opens with everything in it" with scenarios {
+  at_home(() => {
+    write_file(save, earlier_save)
+    expect has_all(play(""), ["level 3   hints E-M\n", "Cuts  C-I  ?-?"])
+    expect read_file(save) == earlier_save
+    expect has_all(play("", "["), ["level 2 ★★☆   hints F-P\n", "Cuts  F-P  C-I"])
+  })
+}
