@@ -6,7 +6,7 @@ import ./knife { Knife }
 import ./progress { SeedProgress }
 
 // What came of the last key, if that needs saying.
-pub type Notice = refused(Cut, Refusal) | lifted(Cut) | hinted(Cut) | no_more_hints
+pub type Notice = refused(Cut, Refusal) | lifted(Cut) | hinted(Cut) | no_more_hints | started_over
 
 pub data App {
   seed: Int,
@@ -167,6 +167,12 @@ pub fn App.ask_for_hint(edit self) {
 
   @knife.cancel()
   @notice = if @game.reveal_hint() is some(hint) { :hinted(hint) } else { :no_more_hints }
+}
+
+pub fn App.start_over(edit self) {
+  @game.start_over()
+  @knife.cancel()
+  @notice = :started_over
 }
 
 fn App.lift(edit self, cut: Cut) {

@@ -1,9 +1,14 @@
 import ./progress { Progress }
 
-type Move = hint | undo | hidden_cut(u8) | cut(Cut) | next | previous | restart
+type Move = hint | undo | hidden_cut(u8) | cut(Cut) | next | previous | restart | start_over
 
 // What the player has seen of a level, by the ticket's rules.
-data Seen { cuts: List<Cut> = [], hints: List<Cut> = [], stars: Int? = none }
+data Seen {
+  cuts: List<Cut> = [],
+  hints: List<Cut> = [],
+  ever_hinted: Set<Cut> = Set(),
+  stars: Int? = none,
+}
 
 fn restarted(app: App) -> App {
   var progress = Progress.new()
@@ -33,13 +38,19 @@ test "through any moves and restarts, each pancake keeps its cuts, hints and fir
       :next => app.change_level(1)
       :previous => app.change_level(-1)
       :restart => app = restarted(app)
+      :start_over => app.start_over()
     }
 
     edit seen = levels.get_or_insert(app.level, Seen {})
-    if app.notice is :hinted(hint) { seen.hints.push_unique(hint) }
+    if app.notice is :hinted(hint) {
+      seen.hints.push_unique(hint)
+      seen.ever_hinted.add(hint)
+    }
+
+    if move is :start_over { seen = Seen { ..seen, cuts: [], hints: [] } }
     if move is :undo | :hidden_cut(_) | :cut(_) { seen.cuts = app.game.cuts }
     if seen.stars is none and app.game.is_won() {
-      count = seen.hints.size
+      count = seen.ever_hinted.size
       seen.stars = if count == 0 { 3 } else if count == hidden.size { 1 } else { 2 }
     }
 

@@ -71,7 +71,7 @@ fn show_table(app: App, title: Run, zoom: Zoom) {
 
   (message, style) = status(app)
   ui.label(" {message}", style: style)
-  show_keys("A-P notch  ←→ Space aim  U undo  ? hint  [ ] level  S list  Tab help  Q quit")
+  show_keys("A-P ←→ Space cut  U undo  R reset  ? hint  [ ] level  S list  Tab help  Q quit")
 }
 
 fn show_levels(app: App, title: Run, marked: Level, rows: Int) {
@@ -105,6 +105,7 @@ const help_text = """
   ← → Space     move around the rim and pick, to preview a cut
   Esc           cancel a cut that's half picked
   U, Backspace  lift the last cut
+  R             start over: hints you've seen still count for stars
   ?             reveal one of the chef's hidden cuts
   [ ]           go to the previous or the next level
   S             list the levels and their stars
@@ -132,6 +133,7 @@ fn handle_keys(edit app: App) {
   if ui.is_pressed(:enter) { app.confirm() }
   if ui.is_pressed(:escape) { app.cancel() }
   if is_letter_pressed('U') or is_backspace_pressed() { app.undo() }
+  if is_letter_pressed('R') { app.start_over() }
   if ui.is_pressed(:char('?')) { app.ask_for_hint() }
   if ui.is_pressed(:char(']')) { app.change_level(1) }
   if ui.is_pressed(:char('[')) { app.change_level(-1) }
@@ -190,6 +192,7 @@ fn notice_text(notice: Notice, game: Game) -> (Text, Style) {
       ("Hint: your cut {cut_name(cut)} is one of the chef's.", good_news)
     :hinted(cut) => ("Hint: the chef cuts {cut_name(cut)}.", good_news)
     :no_more_hints => ("That's every hint. Lay just those cuts, and everyone is served.", Style {})
+    :started_over => ("Started over.", Style {})
     :lifted(cut) => ("Lifted {cut_name(cut)}.", Style {})
     :refused(cut, :through(topping)) =>
       ("{cut_name(cut)} would go through {topping.kind.named}.", warning)

@@ -624,3 +624,86 @@ test "Not saved shows on every screen, and hides nothing else on the longest top
 
   expect top_line(frame.text()).contains("Not saved") and not frame.text().contains("…")
 }
+
+test "R lifts every cut, U brings none back, and R says so even with nothing to clear" {
+  var app = App.new(8, 7)
+  for keys in ["focir", "u", "r"] {
+    screen = type_keys(edit app, keys)
+    expect screen.contains("Cuts  ?-?  ?-?  ?-?  ?-?")
+    expect screen.contains("Started over.") == (keys != "u")
+  }
+
+  expect type_keys(edit app, "do").contains("Cuts  D-O  ?-?  ?-?  ?-?")
+}
+
+test "R drops a cut that's refused or half picked" {
+  var app = App.new(8, 7)
+  expect type_keys(edit app, "foae").contains("A-E would go through")
+  pancake = pancake_on(frame_after(edit app, "R", small_screen))
+  colors = pancake.scale.dots_of(pancake.cells).map(dot => dot.color)
+  expect not colors.has(palette.cut_color) and not colors.has(palette.blocked_color)
+  expect type_keys(edit app, "drci").contains("Cuts  C-I  ?-?") and app.knife.start is none
+}
+
+test "after R the screen is an untouched pancake's, but for the status and the knife's place" {
+  size = each(small_screen, large_screen)
+  var app = App.new(8, 7), untouched = App.new(8, 7)
+  frame = frame_after(edit app, each("", "fo??", "????foae", "?fod") + "r", size)
+  untouched.knife.at = app.knife.at
+  untouched.notice = :started_over
+  expect frame.runs() == frame_after(edit untouched, "", size).runs()
+}
+
+test "Started over shows until the next move" {
+  expect screen_after("air{each("", "ss", "\t\t")}").contains("Started over.")
+  move = each("a", " ", "\r", left, "\x1b", "u", "?", "]")
+  expect not screen_after("air{move}").contains("Started over.")
+}
+
+test "a won pancake keeps its stars after R, and gives its hints one at a time again" {
+  var app = App.new(8, 2)
+  expect type_keys(edit app, "?fpci").contains("2 stars.")
+  expect type_keys(edit app, "r").contains("Cuts  ?-?  ?-?")
+  for (keys, hints) in [("", ""), ("\r", ""), ("?", "   hints F-P"), ("?", "   hints F-P C-I")] {
+    expect top_line(type_keys(edit app, keys)).ends_with("level 2 ★★☆{hints}")
+  }
+
+  expect type_keys(edit app, "?").contains("That's every hint.")
+  expect shows_ink("?", palette.hint_color) and not shows_ink("?aiemr", palette.hint_color)
+}
+
+test "reading the hints and then pressing R doesn't earn three stars" {
+  var app = App.new(8, 2)
+  expect type_keys(edit app, "??r{each("", "r", "?", "?r", "][")}fpci")
+    .contains("with 2 hints! 1 star.")
+}
+
+test "R changes no other level, and one that only had cuts is new again" {
+  var app = App.new(8, 1)
+  list = type_keys(edit app, "ci\rfp?]cirs")
+  expect top_line(list).contains("3 stars in all")
+  expect level_rows(list)[..3] == ["level 1 ★★★", "level 2 started", "> level 3 new"]
+
+  screen = type_keys(edit app, "{up}\r")
+  expect top_line(screen).ends_with("level 2   hints C-I") and screen.contains("Cuts  F-P  ?-?")
+}
+
+test "a level whose hints were cleared is still started" {
+  expect level_rows(screen_after("?rs"))[1] == "> level 2 started"
+}
+
+test "R does nothing behind the help or the list, or on a screen that's too small" {
+  var app = App.new(8, 7)
+  before = type_keys(edit app, "fo?")
+  expect before.contains("hints C-I") and before.contains("Cuts  F-O")
+  for (keys, size) in [("\trR\t", small_screen), ("srRs", small_screen), ("rR", (79, 24))] {
+    _ = type_keys(edit app, keys, size)
+    expect type_keys(edit app, "") == before
+  }
+}
+
+test "the help and the line of keys mention R, and fit to their ends" {
+  expect screen_after("").contains("R reset") and screen_after("").contains("Q quit")
+  expect screen_after("\t").contains("R             start over")
+  for line in help_text.lines() { expect screen_after("\t").contains(line) }
+}
