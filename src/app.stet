@@ -170,6 +170,14 @@ pub fn App.ask_for_hint(edit self) {
 }
 
 pub fn App.start_over(edit self) {
+  claim @game.cuts == [] and @game.hints == [] and @knife.start is none and @knife.aim() is none
+  claim @seed == old @seed and @level == old @level and @game.puzzle == old @game.puzzle
+  claim identical(@other_levels, old @other_levels)
+
+  // It's no way to better stars.
+  claim if old @game.award is not none { @game.award == old @game.award }
+  claim every cut: Cut { @game.has_shown(cut) == (old @game).has_shown(cut) }
+
   @game.start_over()
   @knife.cancel()
   @notice = :started_over

@@ -36,7 +36,7 @@ pub type Game {
     (old @hints).is_prefix_of(@hints) and @cleared_hints == old @cleared_hints
   }
 
-spec fn Game.has_shown(self, cut: Cut) -> Bool { @hints.has(cut) or @cleared_hints.has(cut) }
+pub spec fn Game.has_shown(self, cut: Cut) -> Bool { @hints.has(cut) or @cleared_hints.has(cut) }
 
 spec fn is_award_right(game: Game, earlier: Award?) -> Bool {
   if earlier is not none { return game.award == earlier }
@@ -68,6 +68,15 @@ pub fn Game.resume(take puzzle: Puzzle, attempt: Attempt) -> Game {
     result.hints.has(hint) == (attempt.hints.has(hint) and result.puzzle.hidden_cuts.has(hint))
   }
 
+  claim every hint: Cut {
+    result.cleared_hints.has(hint)
+      == (attempt.cleared_hints.has(hint) and result.puzzle.hidden_cuts.has(hint))
+  }
+
+  claim if are_allowed_hints(attempt.cleared_hints, result.puzzle) {
+    result.cleared_hints == attempt.cleared_hints
+  }
+
   claim every cut in result.cuts { attempt.cuts.has(cut) }
   claim if are_allowed_hints(attempt.hints, result.puzzle) { result.hints == attempt.hints }
   claim if are_allowed_cuts(attempt.cuts, result.puzzle) { result.cuts == attempt.cuts }
@@ -76,6 +85,7 @@ pub fn Game.resume(take puzzle: Puzzle, attempt: Attempt) -> Game {
   cuts = allowed_cuts(attempt.cuts, puzzle)
   hints = allowed_hints(attempt.hints, puzzle)
   cleared_hints = allowed_hints(attempt.cleared_hints, puzzle)
+  proof pigeonhole(seen_hints(hints, cleared_hints), hint => hint, puzzle.hidden_cuts)
   award = attempt.award else award_if_won(puzzle, cuts, seen_hints(hints, cleared_hints))
   Game { puzzle, cuts, hints, cleared_hints, award }
 }
@@ -122,6 +132,11 @@ fn allowed_hints(saved: [Cut], puzzle: Puzzle) -> List<Cut> {
 
 // A hint that was cleared and then revealed again counts once.
 fn seen_hints(on_show: [Cut], cleared: [Cut]) -> List<Cut> {
+  claim every cut: Cut { result.has(cut) == (on_show.has(cut) or cleared.has(cut)) }
+  claim if on_show.all_distinct(hint => hint) and cleared.all_distinct(hint => hint) {
+    result.all_distinct(hint => hint)
+  }
+
   cleared + on_show.filter(hint => not cleared.has(hint))
 }
 
@@ -208,6 +223,11 @@ pub fn Game.reveal_hint(edit self) -> Cut? {
 
 // Lifts every cut, and takes the hints off the screen.
 pub fn Game.start_over(edit self) {
+  claim @cuts == [] and @hints == [] and @puzzle == old @puzzle
+
+  // It neither forgets a hint, nor charges for one that wasn't seen.
+  claim every cut: Cut { @has_shown(cut) == (old self).has_shown(cut) }
+
   @cleared_hints = seen_hints(@hints, @cleared_hints)
   @hints.clear()
   @cuts.clear()
