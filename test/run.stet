@@ -1,6 +1,7 @@
 // Plays the built program, PROGRAM, on a terminal of its own: it solves a pancake of the hardest
 // kind by reading the hints from the screen, and moves on to the next. It's then killed, and
-// another run carries on and quits. The save has 100,000 other pancakes in it.
+// another run carries on, starts that pancake over and quits. The save has 100,000 other pancakes
+// in it.
 import exec
 import io
 import net
@@ -65,6 +66,8 @@ fn carry_on() {
   wait_for(terminal, edit screen, "level 8")
   terminal.add("[".bytes)
   wait_for(terminal, edit screen, "Everyone is served, with 4 hints! 1 star.")
+  terminal.add("r".bytes)
+  wait_for(terminal, edit screen, "Started over.")
   terminal.add("q".bytes)
   check_exit(child, terminal, 0)
 }
@@ -92,4 +95,5 @@ fn main() {
   _ = exec.stop(child, :kill, 5s)
   carry_on()
   if io.read_text("save").count(`"stars"`) != 100_001 { panic("some stars were lost") }
+  if io.read_text("save").count(`"cuts":[]`) != 1 { panic("R didn't clear just one pancake") }
 }
