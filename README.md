@@ -19,6 +19,7 @@ It needs a terminal of 80 by 24 with 256 colors, and draws the pancake twice as 
 | ← → and Space | Move around the rim and pick, with a preview of the cut |
 | Esc | Cancels a cut that's half picked |
 | U or Backspace | Lifts the last cut, or cancels one that's half picked |
+| R | Starts the pancake over, with no cuts and no hints on show. It doesn't ask, and can't be undone |
 | ? | Reveals one of the hidden cuts that the pancake was made from |
 | Enter | Brings the next pancake once everyone is served, and until then picks as Space does |
 | [ and ] | Go to the previous or the next level |
@@ -28,7 +29,7 @@ It needs a terminal of 80 by 24 with 256 colors, and draws the pancake twice as 
 
 Level 1 has one cut and two guests. From level 7 on, every pancake has four cuts and eight guests.
 
-A pancake's first win earns three stars if you had seen none of its hints, one if you had seen them all, and otherwise two. Nothing changes them afterward.
+A pancake's first win earns three stars if you had seen none of its hints, one if you had seen them all, and otherwise two. Hints that R cleared still count as seen, each just once. Nothing changes the stars afterward.
 
 ## Saving
 Each pancake keeps its cuts, hints and stars, and every change is saved as it happens. The save is `.fair-cuts-of-pancake` in your home folder, or the file that `--save FILE` names, and its lock is beside it with `.lock` added. `--no-save` reads and writes nothing.
@@ -41,9 +42,10 @@ If the save is damaged, can't be read or created, or is in use by another copy, 
 - **Picking two notches** lays the cut between them by those rules, or lifts it if it's there. Lifting keeps the other cuts in order, and undo lifts the last unless a cut is half picked. Which key and which letter stand for a notch is only tested.
 - **Serving is fair and the best possible.** A guest only gets a piece that meets their order, no piece goes to two guests, and no other assignment serves more. Nor does any serve more of the first guests in the list, however many you count. The search always ends, and the game is won exactly when everyone is served.
 - **Every new pancake can be solved.** It has at least two guests. Its hidden cuts touch no topping, serve every guest, and leave at most five toppings on a piece. Making one never panics, short of running out of stack or memory. It tries random cuts until they leave enough large pieces, and that it finishes is only tested.
-- **Each hint is a hidden cut that wasn't shown before,** and one that isn't laid if there is such a cut. Hints run out only when all have been shown. On an uncut pancake they can then be laid in any order, and they win.
-- **Only the first win sets the stars,** by the hints revealed until then, and a pancake on which everyone is served always has them. No later cut, lift or hint changes the stars, and none of those forgets a hint.
-- **A pancake that's put away comes back the same,** with its cuts and hints in order, and its stars. Changing level opens it that way, and leaves the other levels alone. Whatever a save holds, only cuts and hints that the pancake allows are resumed, and the stars stay. That the good cuts survive beside a bad one is only tested.
+- **Each hint is a hidden cut that isn't on show yet,** and one that isn't laid if there is such a cut. Hints run out only when all are on show. On an uncut pancake they can then be laid in any order, and they win.
+- **Only the first win sets the stars,** by all the different hints revealed until then, even those that were cleared, and a pancake on which everyone is served always has them. No later cut, lift, hint or starting over changes the stars, and none of those forgets that a hint was seen.
+- **Starting over leaves no cuts, no hints on show, and nothing half picked or refused.** It's the same pancake, and the other levels are left alone. No other move on a pancake takes a hint off it. That R does this, and does nothing behind the help or the list or on a small terminal, is only tested.
+- **A pancake that's put away comes back the same,** with its cuts and hints in order, its cleared hints and its stars. Changing level opens it that way, and leaves the other levels alone. Whatever a save holds, only cuts and hints that the pancake allows are resumed, and the stars stay. That the good cuts survive beside a bad one is only tested.
 - **The save's text reads back as what was written,** recording one seed leaves the others alone, and the seed that's chosen as unused isn't in the save. A save that's refused as damaged, unreadable or in use isn't written. Saving each change before it's shown, surviving a kill, keeping a second copy out, and handing each level its saved state at the start are only tested.
 - **Each piece has its own color.** Wherever the bare pancake shows, two pixels have the same color exactly when no cut runs between them. That it shows wherever nothing covers it, and that the pixels reach the screen, is only tested. On a terminal that has or reports only 16 colors, several pieces can look alike.
 - **No pixel gives away a hidden cut,** and a hint's dashes are only drawn within half a pixel of a cut that was revealed. That the dashes do appear, and that the text gives nothing away, is only tested.
