@@ -38,25 +38,26 @@ If the save is damaged, can't be read or created, or is in use by another copy, 
 
 ## What's proved
 - **Sides are exact.** They're worked out in whole numbers, and a cut that's accepted leaves every point of a topping on one side. Two points are on the same piece exactly when no cut runs between them, and each topping is counted once, on its own piece.
-- **A cut is laid exactly when** it touches no topping, is new, and is within the allowance. It touches a topping exactly when some point between its notches is on that topping, and a refusal for that names one that it touches. A refused cut changes nothing.
-- **Picking two notches** lays the cut between them by those rules, or lifts it if it's there. Lifting keeps the other cuts in order, and undo lifts the last unless a cut is half picked. Which key and which letter stand for a notch is only tested.
-- **Serving is fair and the best possible.** A guest only gets a piece that meets their order, no piece goes to two guests, and no other assignment serves more. Nor does any serve more of the first guests in the list, however many you count. The search always ends, and the game is won exactly when everyone is served.
-- **Every new pancake can be solved.** It has at least two guests. Its hidden cuts touch no topping, serve every guest, and leave at most five toppings on a piece. Making one never panics, short of running out of stack or memory. It tries random cuts until they leave enough large pieces, and that it finishes is only tested.
-- **Each hint is a hidden cut that isn't on show yet,** and one that isn't laid if there is such a cut. Hints run out only when all are on show. On an uncut pancake they can then be laid in any order, and they win.
-- **Only the first win sets the stars,** by all the different hints revealed until then, even those that were cleared, and a pancake on which everyone is served always has them. No later cut, lift, hint or starting over changes the stars, and none of those forgets that a hint was seen.
-- **Starting over leaves no cuts, no hints on show, and nothing half picked or refused.** It's the same pancake, and the other levels are left alone. No other move on a pancake takes a hint off it. That R does this, and does nothing behind the help or the list or on a small terminal, is only tested.
-- **A pancake that's put away comes back the same,** with its cuts and hints in order, its cleared hints and its stars. Changing level opens it that way, and leaves the other levels alone. Whatever a save holds, only cuts and hints that the pancake allows are resumed, and the stars stay. That the good cuts survive beside a bad one is only tested.
-- **The save's text reads back as what was written,** recording one seed leaves the others alone, and the seed that's chosen as unused isn't in the save. A save that's refused as damaged, unreadable or in use isn't written. Saving each change before it's shown, surviving a kill, keeping a second copy out, and handing each level its saved state at the start are only tested.
-- **Each piece has its own color.** Wherever the bare pancake shows, two pixels have the same color exactly when no cut runs between them. That it shows wherever nothing covers it, and that the pixels reach the screen, is only tested. On a terminal that has or reports only 16 colors, several pieces can look alike.
-- **No pixel gives away a hidden cut,** and a hint's dashes are only drawn within half a pixel of a cut that was revealed. That the dashes do appear, and that the text gives nothing away, is only tested.
-- **No topping is painted over a line,** whether that's a cut, a hint or the knife's aim. The symbols and numbers are added afterward, and that a topping's symbol hides no line that misses it is only tested.
-- **A wish's words have its number,** with a plus just when more will do. Putting them beside the right guest is only tested.
+- **A cut is laid exactly when** it touches no topping, isn't there already, and you have a cut left. Touching means that some point between its notches is on the topping, and a refusal for that names a topping that it touches. A refused cut leaves the pancake as it was.
+- **Picking two notches** lays the cut between them by those rules, or lifts it if it's there. Lifting keeps the other cuts in order, and undo lifts the last unless a cut is half picked.
+- **Serving is fair and the best possible.** A guest only gets a piece that meets their order, no piece goes to two guests, and no other assignment serves more. Nobody goes without for the sake of a guest later in the list. The search always ends, and the game is won exactly when everyone is served.
+- **Every new pancake can be solved.** It has at least two guests. Its hidden cuts touch no topping, serve every guest, and leave at most five toppings on a piece. Making one never crashes, short of running out of stack or memory. That it always finishes is only tested.
+- **Each hint is a hidden cut that isn't on show yet,** and one that you haven't laid if there is such a cut. Hints run out only when all are on show. On an uncut pancake they can then be laid in any order, and they win.
+- **The first win sets the stars,** by all the different hints revealed until then, even those that were cleared. No later cut, lift, hint or starting over changes the stars, and none of those forgets that a hint was seen.
+- **Starting over leaves no cuts, no hints on show, and nothing half picked or refused.** It's the same pancake, and the other levels are left alone. Laying a cut, lifting one or asking for a hint never takes a hint away.
+- **A level that you leave comes back the same within a run,** with its cuts and hints in order, its cleared hints and its stars. Going to a level leaves the others alone.
+- **A saved pancake gets back only the cuts and hints that it allows,** whatever the save holds, and keeps its stars. That the good cuts survive beside a bad one is only tested.
+- **The save's format loses nothing,** and a save that's refused as damaged, unreadable or in use isn't written. The seed chosen for `--new` isn't among those that were loaded.
+- **Each piece has its own color.** Wherever the bare pancake shows, two pixels have the same color exactly when no cut runs between them. On a terminal that has or reports only 16 colors, several pieces can look alike.
+- **No pixel gives away a hidden cut,** and a hint's dashes are only drawn within half a pixel of a cut that was revealed. That the text gives nothing away is only tested.
+- **An order's words have the right numbers,** with a plus just when more will do. Putting them beside the right guest is only tested.
 
 **Only tested,** besides what's named above:
+- **The keys.** The proofs are about the moves. That each key makes its own move and changes nothing else is only tested: for example, that U and the arrows keep your hints and stars, and that [, ] and Enter keep the other levels. So is that R does nothing behind the help or the list, or on a small terminal.
+- **That your progress reaches the next run.** That includes saving each change before it's shown, keeping the other seeds in the file, surviving a kill, refusing a damaged save, keeping a second copy out, and loading each level at the start. Don't replace the save or delete its lock while the game is open, since progress can then be lost without a warning (see REVIEWS.md).
+- **The finished screen.** The proofs are about the pancake's pixels, where no topping covers a cut, a hint or the knife's aim. But the guests' numbers and the toppings' symbols are drawn over those pixels, and at the smaller size so are the whole toppings. The tests read the screen back at both sizes, for the letters, cuts, dashes, colors and toppings, for a topping that hides a line that misses it, and for each served guest's number, color and toppings.
 - That every pancake has some of each topping, and that toppings don't overlap.
-- The rest of the screen. The tests read it back at both sizes, for where the letters, cuts and toppings are, and for each served guest's number, color and toppings.
-- The list of levels, and the stars as they're shown.
-- The other keys, the messages, the options, and how many colors each terminal is sent.
+- The list of levels, the stars as they're shown, the messages, the options, and how many colors each terminal is sent.
 
 Outside of making a pancake, overflow and indexes are checked as the program runs.
 
