@@ -1,9 +1,11 @@
 // These tests run the real main several times, on a simulated machine with one disk.
+import io
 import sim
 import tasks
 import extra/tui
 import server/scenarios {
-  HostProcess, becomes_true, main_host, read_file, run_command, start_command, wait, write_file,
+  HostProcess, becomes_true, main_host, read_file, remove_file, run_command, start_command, wait,
+  write_file,
 }
 import ./main
 
@@ -42,6 +44,18 @@ fn play(arguments: Str, keys: Str = "") -> Text {
   game.type_text("q")
   expect game.wait_for_exit(1s) == 0
   last
+}
+
+// Returns what a game printed after it left the screen.
+fn farewell(game: HostProcess) -> Text {
+  (_, some(printed)) = game.terminal_output().cut_text("\x1b[?1049l") else panic("it's on screen")
+  printed
+}
+
+fn quit(game: HostProcess) -> Text {
+  game.type_text("q")
+  expect game.wait_for_exit(1s) == 0
+  farewell(game)
 }
 
 fn kill(game: HostProcess) {
@@ -200,9 +214,7 @@ test "quitting says so if the last change wasn't saved" with scenarios {
     _ = press(game, "fo")
     if each(true, false) { game.type_text(each("q", "\x03")) } else { game.signal(:term) }
     expect game.wait_for_exit(1s) is not none
-    (_, some(farewell)) =
-      game.terminal_output().cut_text("\x1b[?1049l") else panic("it's on screen")
-    expect farewell.contains("Not saved") == is_full
+    expect farewell(game).contains("Not saved") == is_full
   })
 }
 
@@ -313,5 +325,70 @@ test "R leaves another seed's same level alone, and a level that's new again sta
     _ = play("", "r")
     expect has_all(play("--seed 8"), ["level 7   hints C-I\n", "Cuts  F-O  ?-?"])
     expect has_all(play("--seed 9"), ["level 7\n", "Cuts  ?-?"])
+  })
+}
+
+fn contents(path: Str) -> Text { read_file(path) else panic("{path} is missing") }
+
+fn rename(from: Path, to: Path) {
+  main_host().run_function(() => io.rename(from, to) catch e { panic("{e}") })
+}
+
+fn says_changed(printed: Str) -> Bool {
+  has_all(printed, ["Not saved", "something else changed the save"])
+}
+
+test "a backup that's restored during play is left alone" with scenarios {
+  at_home(() => {
+    _ = play("--save backup --seed 8", "ci")
+    backup = contents("backup")
+    (seed, hint) = each((9, "hints C-G"), (8, "hints D-J"))
+    game = start("--save s --seed {seed}")
+    if each(true, false) { rename("backup", "s") } else { write_file("s", backup) }
+    expect has_all(press(game, "?"), [hint, "Not saved"])
+    expect says_changed(quit(game)) and read_file("s") == backup
+    expect has_all(play("--save s --seed 8"), ["Cuts  C-I", "★★★"])
+  })
+}
+
+test "so is a file that isn't a save at all" with scenarios {
+  at_home(() => {
+    game = start("--save s --seed 9")
+    write_file("s", "hello")
+    expect has_all(press(game, "?"), ["hints C-G", "Not saved"])
+    expect says_changed(quit(game)) and read_file("s") == "hello"
+  })
+}
+
+test "quitting says that an older save was put back, even with no change since" with scenarios {
+  at_home(() => {
+    game = start("--save s --seed 8")
+    older = contents("s")
+    _ = press(game, "ci")
+    write_file("s", older)
+    expect says_changed(quit(game)) and read_file("s") == older
+  })
+}
+
+test "an exact copy of the save is as good as the save" with scenarios {
+  at_home(() => {
+    game = start("--save s --seed 8")
+    _ = press(game, "ci")
+    write_file("copy", contents("s"))
+    rename("copy", "s")
+    expect not press(game, "?").contains("Not saved") and not quit(game).contains("Not saved")
+    expect has_all(play("--save s"), ["Cuts  C-I", "hints D-J", "★★★"])
+  })
+}
+
+test "a save that's deleted or emptied is written again, whole, on quitting" with scenarios {
+  at_home(() => {
+    _ = play("--save s --seed 8", "ci")
+    game = start("--save s --seed 9")
+    _ = press(game, "?")
+    if each(true, false) { remove_file("s") } else { write_file("s", "") }
+    expect not quit(game).contains("Not saved")
+    expect play("--save s --seed 9").contains("hints C-G")
+    expect has_all(play("--save s --seed 8"), ["Cuts  C-I", "★★★"])
   })
 }
