@@ -392,3 +392,22 @@ test "a save that's deleted or emptied is written again, whole, on quitting" wit
     expect has_all(play("--save s --seed 8"), ["Cuts  C-I", "★★★"])
   })
 }
+
+test "once the lock is deleted, the first copy doesn't erase a second one's win" with scenarios {
+  at_home(() => {
+    first = start("--save s --seed 9")
+    remove_file("s.lock")
+    _ = play("--save s --seed 8", "ci")
+    expect press(first, "?").contains("Not saved") and says_changed(quit(first))
+    expect has_all(play("--save s --seed 8"), ["Cuts  C-I", "★★★"])
+  })
+}
+
+test "a copy that's alone goes on saving without its lock" with scenarios {
+  at_home(() => {
+    game = start("--save s --seed 9")
+    remove_file("s.lock")
+    expect not press(game, "?").contains("Not saved") and not quit(game).contains("Not saved")
+    expect play("--save s").contains("hints C-G")
+  })
+}
