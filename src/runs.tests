@@ -58,6 +58,21 @@ fn quit(game: HostProcess) -> Text {
   farewell(game)
 }
 
+type Exit = q | ctrl_c | terminated | hung_up
+
+fn end(game: HostProcess, exit: Exit) -> Text {
+  match exit {
+    :q => return quit(game)
+    :ctrl_c => game.type_text("\x03")
+    :terminated => game.signal(:term)
+    :hung_up => game.signal(:hup)
+  }
+
+  code = game.wait_for_exit(1s)
+  expect if exit is :ctrl_c { code == 130 } else { code is not none }
+  farewell(game)
+}
+
 fn kill(game: HostProcess) {
   game.signal(:kill)
   expect game.wait_for_exit(1s) is not none
@@ -409,5 +424,78 @@ test "a copy that's alone goes on saving without its lock" with scenarios {
     remove_file("s.lock")
     expect not press(game, "?").contains("Not saved") and not quit(game).contains("Not saved")
     expect play("--save s").contains("hints C-G")
+  })
+}
+
+// What can happen while a game is open.
+type Incident =
+  | change
+  | put_back(u8)  // one of the things that the save has held, or could
+  | delete
+  | empty
+  | second_copy
+
+test "whatever is done to the save, nothing unread is written over, and no loss is silent" (
+  incidents: [Incident; 6],
+  exit: Exit,
+) with scenarios {
+  set_time_limit(120s)
+  at_home(() => {
+    write_file("d/s", "")
+    _ = play("--save d/s --seed 8", "ci")
+    game = start("--save d/s")
+    var own = contents("d/s")
+    var versions: List<Text> = [own, earlier_save, "hello"]
+    for incident in incidents {
+      before = read_file("d/s") else ""
+      match incident {
+        :change => {
+          is_anothers = before != "" and before != own
+          expect press(game, "?]").contains("Not saved") == is_anothers
+          if is_anothers { expect read_file("d/s") == before } else { own = contents("d/s") }
+          versions.push_unique(own)
+        }
+        :put_back(index) => write_file("d/s", versions[index % versions.size])
+        :delete => remove_file("d/s")
+        :empty => write_file("d/s", "")
+        :second_copy => {
+          remove_file("d/s.lock")
+          second = start_command("--save d/s --seed 9", has_terminal: true)
+          second.type_text("?q")
+          expect second.wait_for_exit(1s) == if before == "hello" { 1 } else { 0 }
+        }
+      }
+    }
+
+    (before, list) = (read_file("d/s") else "", press(game, "s"))
+    printed = end(game, exit)
+    if before != "" and before != own {
+      expect says_changed(printed) and read_file("d/s") == before
+    } else if not list.contains("Not saved") {
+      expect not printed.contains("Not saved")
+      expect play("--save d/s", "s").lines()[1..] == list.lines()[1..]
+    }
+  })
+}
+
+test "of two copies that change one save at once, just one saves, and the other says so"
+    with scenarios {
+  at_home(() => {
+    _ = play("--seed 8")
+    first = start("")
+    remove_file("{save}.lock")
+    second = start("")
+    if each(true, false) { remove_file(save) }
+    simulate(only: [], () => {
+      first.type_text("?")
+      second.type_text("]")
+      wait(1m)
+    })
+
+    is_first_saved = not screen(first).contains("Not saved")
+    expect screen(second).contains("Not saved") == is_first_saved
+    kill(first)
+    kill(second)
+    expect play("").contains(if is_first_saved { "level 1   hints D-J" } else { "level 2" })
   })
 }
