@@ -3,6 +3,7 @@
 // Plays Fair Cuts of Pancake on the terminal until the player quits.
 import cli
 import colors { ColorSupport }
+import file_changes
 import io
 import screen_io { ScreenIo }
 import settings
@@ -14,6 +15,9 @@ import ./kitchen { Level }
 import ./progress { Progress, SeedChoice }
 import ./save_file { SaveFile }
 import ./view
+
+// Apart from its lock, the game only writes a file that still holds what was just read from it.
+claim never uses files except [files.read, save_file.lock_beside, file_changes.Snapshot.replace_if_unchanged]
 
 // Cut a pancake so that every guest gets the toppings they ordered.
 data Options {
