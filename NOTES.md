@@ -14,10 +14,11 @@ The owner may want these otherwise.
 6. A hint shows me one more of the hidden cuts, and following all the hints wins.
 7. No two pieces have the same color, on a terminal with the 256 colors that the game needs.
 8. A pancake's stars are set by all the hints that I saw before first winning it, in whatever run, and never change afterward. That includes the hints that R cleared.
-9. However the game ends, even by being killed, every pancake comes back as I last saw it, unless it said "Not saved" or I chose `--no-save`.
+9. Within the limit that README.md gives, however the game ends, even by being killed, every pancake comes back as I last saw it, unless it said "Not saved" or I chose `--no-save`.
 10. Each seed and level always gives the same pancake.
 11. Right after R, the pancake shows no cuts and no hints, and that's how I find it if I leave and come back, in this run or the next.
 12. R changes no other pancake.
+13. The game never writes over progress that it hasn't read, short of the limit that README.md gives.
 
 ## Other rules that a player would notice
 - For each of the three toppings, a guest wants an exact number (which may be none), wants at least some number, or doesn't mind. Every guest wants at least one topping, so a bare sliver serves nobody.
@@ -46,6 +47,9 @@ The owner may want these otherwise.
 - A save is damaged if it isn't in the game's format. It has no checksum, so an edit that keeps to the format is believed.
 - A saved cut or hint that its pancake wouldn't allow is dropped, and the stars stay. If the cuts that are left serve everyone, that's a win.
 - The save's lock is an empty file beside it, with `.lock` added to the name. It stays there, and locks nobody out once the game has ended.
+- Only a save's bytes count, so an exact copy isn't a change. If a save that was changed is put back as this run left it, or is deleted or emptied, saving carries on.
+- A folder, a pipe or a device in the save's place counts as a change. A save that can't be read during play isn't written, and that's "Not saved" too.
+- Closing the terminal, or a signal such as SIGTERM, checks and writes the save as quitting does.
 - After a save fails, "Not saved" takes the title's place until a later change is saved. Quitting then says so, doesn't try again, and has its usual exit code.
 - A new pancake has some of each kind of topping, and at most five toppings on a piece of the hidden solution.
 - A served guest's number is left off a piece that has no room for it.

@@ -36,6 +36,10 @@ Each pancake keeps its cuts, hints and stars, and every change is saved as it ha
 
 If the save is damaged, can't be read or created, or is in use by another copy, the game says so and doesn't start. If saving fails during play, the earlier save stays whole, and the top line says "Not saved" until a later change is saved.
 
+If something else changes the save during play, as when you restore a backup, the game leaves it alone and merges nothing. You play on, "Not saved" shows from your next change, and quitting says that the save was changed. A save that has gone missing or empty is written again, whole, at your next change or when you quit. If you delete the lock, a second copy can start. The first of the two to save a change keeps the save, and the other says "Not saved".
+
+**The limit** is that the game only looks at the save just before it writes, and as it quits. So another program's replacement at the very moment of saving can be written over, and that includes a copy that has emptied the file and not yet filled it. And if the save is replaced or deleted, and the game is killed or the power fails before your next change, there's no warning, and the next run has whatever the file holds.
+
 ## What's proved
 - **Sides are exact.** They're worked out in whole numbers, and a cut that's accepted leaves every point of a topping on one side. Two points are on the same piece exactly when no cut runs between them, and each topping is counted once, on its own piece.
 - **A cut is laid exactly when** it touches no topping, isn't there already, and you have a cut left. Touching means that some point between its notches is on the topping, and a refusal for that names a topping that it touches. A refused cut leaves the pancake as it was.
@@ -48,13 +52,14 @@ If the save is damaged, can't be read or created, or is in use by another copy, 
 - **A level that you leave comes back the same within a run,** with its cuts and hints in order, its cleared hints and its stars. Going to a level leaves the others alone.
 - **A saved pancake gets back only the cuts and hints that it allows,** whatever the save holds, and keeps its stars. That the good cuts survive beside a bad one is only tested.
 - **The save's format loses nothing,** and a save that's refused as damaged, unreadable or in use isn't written. The seed chosen for `--new` isn't among those that were loaded.
+- **The game only writes over a save that it has just seen to be missing, empty or its own,** which means the bytes that it has on record as last read, written or tried. It writes no other file but the lock. Keeping that record right is only tested, and the last look before the file is replaced is the standard library's.
 - **Each piece has its own color.** Wherever the bare pancake shows, two pixels have the same color exactly when no cut runs between them. On a terminal that has or reports only 16 colors, several pieces can look alike.
 - **No pixel gives away a hidden cut,** and a hint's dashes are only drawn within half a pixel of a cut that was revealed. That the text gives nothing away is only tested.
 - **An order's words have the right numbers,** with a plus just when more will do. Putting them beside the right guest is only tested.
 
 **Only tested,** besides what's named above:
 - **The keys.** The proofs are about the moves. That each key makes its own move and changes nothing else is only tested: for example, that U and the arrows keep your hints and stars, and that [, ] and Enter keep the other levels. So is that R does nothing behind the help or the list, or on a small terminal.
-- **That your progress reaches the next run.** That includes saving each change before it's shown, keeping the other seeds in the file, surviving a kill, refusing a damaged save, keeping a second copy out, and loading each level at the start. Don't replace the save or delete its lock while the game is open, since progress can then be lost without a warning (see REVIEWS.md).
+- **That your progress reaches the next run.** That includes saving each change before it's shown, keeping the other seeds in the file, surviving a kill, refusing a damaged save, keeping a second copy out, loading each level at the start, writing a missing save again, and saying "Not saved". The tests draw runs of changes, restores, deletions and second copies, and race two copies that have lost their lock.
 - **The finished screen.** The proofs are about the pancake's pixels, where no topping covers a cut, a hint or the knife's aim. But the guests' numbers and the toppings' symbols are drawn over those pixels, and at the smaller size so are the whole toppings. The tests read the screen back at both sizes, for the letters, cuts, dashes, colors and toppings, for a topping that hides a line that misses it, and for each served guest's number, color and toppings.
 - That every pancake has some of each topping, and that toppings don't overlap.
 - The list of levels, the stars as they're shown, the messages, the options, and how many colors each terminal is sent.

@@ -5,21 +5,29 @@ import ./progress { SeedProgress }
 import ./save_file { SaveFile }
 
 pub type Autosave {
+  save: SaveFile,
   // What was last written, or failed to be. A write that fails isn't tried again until a change.
   last_tried: SeedProgress? = none,
   // Why the last write failed, if it did.
   pub readonly failure: io.Error? = none,
 }
 
-pub fn Autosave.new() -> Autosave { Autosave {} }
+pub fn Autosave.new(take save: SaveFile) -> Autosave { Autosave { save } }
 
-pub fn Autosave.catch_up(edit self, app: App, save: SaveFile) {
+pub fn Autosave.catch_up(edit self, app: App) {
   latest = app.progress()
-  is_as_found = save.found.last_seed == app.seed and save.found.seeds.get(app.seed) == latest
+  is_as_found = @save.found.last_seed == app.seed and @save.found.seeds.get(app.seed) == latest
   has_changed = if @last_tried is some(tried) { tried != latest } else { not is_as_found }
-  if not has_changed { return }
+  if has_changed { @write(app.seed, latest) }
+}
 
+// The save may have been deleted or replaced since the last change.
+pub fn Autosave.finish(edit self, app: App) {
+  if @failure is none and not @save.is_intact() { @write(app.seed, app.progress()) }
+}
+
+fn Autosave.write(edit self, seed: Int, latest: SeedProgress) {
   @last_tried = latest
   @failure = none
-  save.write(app.seed, latest) catch e { @failure = e }
+  @save.write(seed, latest) catch e { @failure = e }
 }

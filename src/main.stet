@@ -17,7 +17,11 @@ import ./save_file { SaveFile }
 import ./view
 
 // Apart from its lock, the game only writes a file that still holds what was just read from it.
-claim never uses files except [files.read, save_file.lock_beside, file_changes.Snapshot.replace_if_unchanged]
+claim never uses files except [
+  files.read,
+  save_file.lock_beside,
+  file_changes.Snapshot.replace_if_unchanged,
+]
 
 // Cut a pancake so that every guest gets the toppings they ordered.
 data Options {
@@ -54,21 +58,21 @@ fn color_support() -> ColorSupport {
   if detected is :ansi16 and has_256 { :ansi256 } else { detected }
 }
 
-data State { app: App, autosave: Autosave }
+data State { app: App, autosave: Autosave? }
 
 // Saving comes first, so the player never sees a change that's neither saved nor warned of.
-fn save_and_show(edit state: State, save: SaveFile?) {
-  if save is some(file) { state.autosave.catch_up(state.app, file) }
-  view.show(edit state.app, is_unsaved: state.autosave.failure is not none)
+fn save_and_show(edit state: State) {
+  if edit state.autosave is some(autosave) { autosave.catch_up(state.app) }
+  view.show(edit state.app, is_unsaved: state.autosave?.failure is not none)
 }
 
 // Takes over the terminal, runs the view until it ends, and then puts the terminal back.
-fn run_on_screen(edit state: State, save: SaveFile?) -> ui.Ending {
+fn run_on_screen(edit state: State) -> ui.Ending {
   // The game reads single keys, so Esc and a quick letter after it are two keys.
   ui_options = ui.Options { uses_mouse: false, uses_alt: false, palette: color_support() }
   (ending, received) = terminal.full_screen(time_to_stop, screen => with ScreenIo = screen.io() {
     ui.run(edit state, ui_options, (edit draft, edit provider) => with ui.View = edit provider {
-      save_and_show(edit draft, save)
+      save_and_show(edit draft)
     })
   })
 
@@ -78,20 +82,19 @@ fn run_on_screen(edit state: State, save: SaveFile?) -> ui.Ending {
 }
 
 fn play(options: Options, save: SaveFile?) -> u8 {
-  found = if save is some(file) { file.found } else { Progress.new() }
+  found = if save is some(file) { file.found.value } else { Progress.new() }
   seed = found.choose_seed(options.seed_choice(), Random.below(fresh_seeds))
   var state = State {
     app: App.resume(seed, found.open(seed, options.level)),
-    autosave: Autosave.new(),
+    autosave: save.map(file => Autosave.new(file)),
   }
 
-  ending = run_on_screen(edit state, save) catch e {
+  ending = run_on_screen(edit state) catch e {
     return io.report(1, "pancake: can't use the terminal: {e}")
   }
 
-  if state.autosave.failure is some(failure) {
-    io.print_error("pancake: Not saved: your latest changes are lost ({failure.unquoted()})")
-  }
+  if edit state.autosave is some(autosave) { autosave.finish(state.app) }
+  if state.autosave?.failure is some(failure) { warn_not_saved(failure) }
 
   match ending {
     :quit => {
@@ -100,6 +103,16 @@ fn play(options: Options, save: SaveFile?) -> u8 {
     }
     :interrupted => 130  // as a shell reports Ctrl-C
   }
+}
+
+fn warn_not_saved(failure: io.Error) {
+  problem = if failure.reason is :changed {
+    "something else changed the save, so it was left alone"
+  } else {
+    "your latest changes are lost ({failure.unquoted()})"
+  }
+
+  io.print_error("pancake: Not saved: {problem}")
 }
 
 fn refuse_to_start(problem: Str) -> u8 {
@@ -117,6 +130,9 @@ fn main() -> u8 {
   path = options.save?.path()
     else (settings.path("HOME/.fair-cuts-of-pancake") catch e { return refuse_to_start("{e}") })
     else return refuse_to_start("there's no home folder for the save, since HOME isn't set")
-  save = SaveFile.open(path) catch trouble { return refuse_to_start(trouble.describe(path)) }
-  play(options, take save)
+  (save, _lock) = SaveFile.open(path) catch trouble {
+    return refuse_to_start(trouble.describe(path))
+  }
+
+  play(options, save)
 }

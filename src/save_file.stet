@@ -1,14 +1,19 @@
-// The file that progress is kept in. One copy of the game has it at a time.
+// The file that progress is kept in. Its lock keeps out a second copy of the game, but a lock can
+// be deleted and other programs ignore it, so each write also checks what it's replacing.
+import file_changes { Snapshot }
 import file_details
 import io
 import ./progress { Progress, SeedProgress }
 
+// This is part of the state that's copied at each key, so whatever can be large is frozen.
 pub type SaveFile {
   path: Path,
-  // The system releases this when the game ends, even by being killed.
-  lock: io.Lock,
   // What the save held when it was opened.
-  pub readonly found: Progress,
+  pub readonly found: Frozen<Progress>,
+  // What this run last read from the save, or wrote to it.
+  known: Frozen<List<u8>>,
+  // What a later write failed to save. It may be there all the same, if only its sync failed.
+  unconfirmed: Frozen<List<u8>>? = none,
 }
 
 // Why the game can't start with a save.
@@ -34,14 +39,16 @@ pub fn Trouble.describe(self, path: Path) -> Text {
 // A copy that has just been killed may take a moment to let go.
 const time_to_unlock = 500ms
 
-// Starts a save if it's missing or empty, and otherwise leaves it untouched.
-pub fn SaveFile.open(path: Path) -> SaveFile fails Trouble {
-  claim before io.read(_, _) { lock_beside returned _ }
+// Starts a save if it's missing or empty, and otherwise leaves it untouched. Keep the lock for as
+// long as the save is used. The system releases it when the game ends, even by being killed.
+pub fn SaveFile.open(path: Path) -> (SaveFile, io.Lock) fails Trouble {
+  claim before file_changes.snapshot(_, _) { lock_beside returned _ }
+  claim before Snapshot.replace_if_unchanged(current) { is_blank(current) }
   claim if fails Trouble.damaged or fails Trouble.in_use or fails Trouble.unreadable(_) {
-    io.save never called
+    Snapshot.replace_if_unchanged never called
   }
 
-  claim never uses files except [files.read, lock_beside, io.save]
+  claim never uses files except [files.read, lock_beside, Snapshot.replace_if_unchanged]
 
   existing = io.stat(path) catch e { fail Trouble.unreadable(e) }
   if existing is some(stat) and stat.kind is not :file {
@@ -56,18 +63,18 @@ pub fn SaveFile.open(path: Path) -> SaveFile fails Trouble {
   }
 
   // This comes after the lock, or it could miss the last change of a copy that's just ending.
-  saved = io.read(path) catch e {
-    if e.reason is not :missing { fail Trouble.unreadable(e) }
-    []
+  current = file_changes.snapshot(path) catch e { fail Trouble.unreadable(e) }
+  if current.bytes is some(saved) and not saved.is_empty() {
+    found = Progress.decode(saved) else fail Trouble.damaged
+    return (SaveFile { path, found: Frozen.of(found), known: Frozen.of(saved) }, lock)
   }
 
-  if saved.is_empty() {
-    io.save(path, Progress.new().encode()) catch e { fail Trouble.not_created(e) }
-    return SaveFile { path, lock, found: Progress.new() }
-  }
-
-  SaveFile { path, lock, found: Progress.decode(saved) else fail Trouble.damaged }
+  fresh = Progress.new().encode().into_bytes()
+  current.replace_if_unchanged(path, fresh) catch e { fail Trouble.not_created(e) }
+  (SaveFile { path, found: Frozen.of(Progress.new()), known: Frozen.of(fresh) }, lock)
 }
+
+spec fn is_blank(current: Snapshot) -> Bool { current.bytes is none or current.bytes == some([]) }
 
 // The save itself can't be locked, since each write puts a new file in its place. A link is
 // followed first, so that all of a save's names share one lock.
@@ -75,12 +82,44 @@ fn lock_beside(path: Path) -> io.Lock {
   io.lock("{file_details.resolve_link(path)}.lock", time_to_unlock)
 }
 
+fn SaveFile.read_again(self) -> Snapshot {
+  // It was a file at the start, and reading a pipe that has taken its place could wait forever.
+  if io.stat(@path) is some(stat) and stat.kind is not :file { fail io.error(@path, :changed) }
+  file_changes.snapshot(@path)
+}
+
+// Returns false if the save has changed or gone since this run read or wrote it, or can't be read.
+pub fn SaveFile.is_intact(self) -> Bool {
+  current = @read_again() catch _ { return false }
+  current.bytes == @known.value
+}
+
 // Replaces the save in one step, so a failure or a kill leaves it whole. A run plays just one seed,
-// so the others are as they were found.
-pub fn SaveFile.write(self, seed: Int, latest: SeedProgress) {
-  var progress = @found
+// so the others are as they were found. Fails with :changed if something else has changed it.
+pub fn SaveFile.write(edit self, seed: Int, latest: SeedProgress) {
+  claim before Snapshot.replace_if_unchanged(current) {
+    is_blank(current) or (old self).is_own(current)
+  }
+
+  var progress = copy @found.value
   progress.record(seed, latest)
+  updated = Frozen.of(progress.encode().into_bytes())
 
   // A signal mustn't cancel the last change.
-  as_cleanup(() => io.save(@path, progress.encode()))
+  as_cleanup(() => {
+    current = @read_again()
+    if current.bytes is some(saved) and not saved.is_empty() {
+      if @unconfirmed is some(written) and saved == written.value { @known = written }
+      if saved != @known.value { fail io.error(@path, :changed) }
+    }
+
+    @unconfirmed = updated
+    current.replace_if_unchanged(@path, updated.value)
+    (@known, @unconfirmed) = (updated, none)
+  })
+}
+
+spec fn SaveFile.is_own(self, current: Snapshot) -> Bool {
+  current.bytes == @known.value
+    or (@unconfirmed is some(written) and current.bytes == written.value)
 }
