@@ -499,3 +499,15 @@ test "of two copies that change one save at once, just one saves, and the other 
     expect play("").contains(if is_first_saved { "level 1   hints D-J" } else { "level 2" })
   })
 }
+
+test "quitting saves a win whose folder was away, if it's back" with scenarios {
+  at_home(() => {
+    write_file("d/s", "")
+    game = start("--save d/s --seed 8")
+    rename("d", "away")
+    expect has_all(press(game, "ci"), ["★★★", "Not saved"])
+    rename("away", "d")
+    expect not end(game, each(:q, :ctrl_c)).contains("Not saved")
+    expect has_all(play("--save d/s"), ["Cuts  C-I", "★★★"])
+  })
+}
