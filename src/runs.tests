@@ -471,7 +471,7 @@ test "whatever is done to the save, nothing unread is written over, and no loss 
     printed = end(game, exit)
     if before != "" and before != own {
       expect says_changed(printed) and read_file("d/s") == before
-    } else if not list.contains("Not saved") {
+    } else {
       expect not printed.contains("Not saved")
       expect play("--save d/s", "s").lines()[1..] == list.lines()[1..]
     }
@@ -509,5 +509,62 @@ test "quitting saves a win whose folder was away, if it's back" with scenarios {
     rename("away", "d")
     expect not end(game, each(:q, :ctrl_c)).contains("Not saved")
     expect has_all(play("--save d/s"), ["Cuts  C-I", "★★★"])
+  })
+}
+
+type Obstacle = folder_away | full_disk | denied | failing_sync | replaced
+
+test "however saving failed and the game ends, a win is lost only if it still can't be saved"
+    with scenarios {
+  at_home(() => {
+    write_file("d/s", "")
+    game = start("--save d/s --seed 8")
+    (obstacle, own) = (each(Obstacle.all), contents("d/s"))
+    match obstacle {
+      :folder_away => rename("d", "away")
+      :full_disk => set_free_bytes(0)
+      :denied => main_host().edit_disk(disk => { disk.denied = ["d/s"] })
+      :failing_sync => main_host().edit_disk(disk => { disk.syncs_before_failure = 1 })
+      :replaced => write_file("d/s", earlier_save)
+    }
+
+    expect has_all(press(game, "ci"), ["★★★", "Not saved"])
+    exit = each(Exit.all)
+    if each(true, false) {
+      printed = end(game, exit)
+      expect printed.contains("Not saved") and says_changed(printed) == (obstacle is :replaced)
+      return
+    }
+
+    match obstacle {
+      :folder_away => rename("away", "d")
+      :full_disk => set_free_bytes(1_000_000)
+      :denied => main_host().edit_disk(disk => { disk.denied = [] })
+      :failing_sync => main_host().edit_disk(disk => { disk.syncs_before_failure = none })
+      :replaced => write_file("d/s", own)
+    }
+
+    expect not end(game, exit).contains("Not saved")
+    expect has_all(play("--save d/s"), ["Cuts  C-I", "★★★"])
+  })
+}
+
+test "trying again leaves alone a save that has changed since the failure" with scenarios {
+  at_home(() => {
+    game = start("--seed 8")
+    set_free_bytes(0)
+    expect press(game, "ci").contains("Not saved")
+    set_free_bytes(1_000_000)
+    write_file(save, earlier_save)
+    expect says_changed(quit(game)) and read_file(save) == earlier_save
+  })
+}
+
+test "quitting with nothing to save writes nothing, even on a full disk" with scenarios {
+  at_home(() => {
+    write_file(save, earlier_save)
+    if each(true, false) { set_free_bytes(0) }
+    expect not end(start(""), each(Exit.all)).contains("Not saved")
+    expect read_file(save) == earlier_save
   })
 }
