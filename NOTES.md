@@ -50,7 +50,7 @@ The owner may want these otherwise.
 - Only a save's bytes count, so an exact copy isn't a change. If a save that was changed is put back as this run left it, or is deleted or emptied, saving carries on.
 - A folder, a pipe or a device in the save's place counts as a change. A save that can't be read during play isn't written, and that's "Not saved" too.
 - Closing the terminal, or a signal such as SIGTERM, checks and writes the save as quitting does.
-- After a save fails, "Not saved" takes the title's place until a later change is saved. Quitting then says so, doesn't try again, and has its usual exit code.
+- After a save fails, "Not saved" takes the title's place until a later change is saved. Quitting tries once more, says "Not saved" only if that fails too, and has its usual exit code.
 - A new pancake has some of each kind of topping, and at most five toppings on a piece of the hidden solution.
 - A served guest's number is left off a piece that has no room for it.
 - It uses 256 colors inside tmux, and where TERM is xterm, putty or tmux or ends in -256color, even if they aren't detected. NO_COLOR turns colors off. In 16 colors, pieces can look alike, and no patterns are drawn.

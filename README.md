@@ -34,7 +34,7 @@ A pancake's first win earns three stars if you had seen none of its hints, one i
 ## Saving
 Each pancake keeps its cuts, hints and stars, and every change is saved as it happens. The save is `.fair-cuts-of-pancake` in your home folder, or the file that `--save FILE` names, and its lock is beside it with `.lock` added. `--no-save` reads and writes nothing.
 
-If the save is damaged, can't be read or created, or is in use by another copy, the game says so and doesn't start. If saving fails during play, the earlier save stays whole, and the top line says "Not saved" until a later change is saved.
+If the save is damaged, can't be read or created, or is in use by another copy, the game says so and doesn't start. If saving fails during play, the earlier save stays whole, and the top line says "Not saved" until a later change is saved. Quitting with Q or Ctrl-C tries once more, and says "Not saved" only if that fails too.
 
 If something else changes the save during play, as when you restore a backup, the game leaves it alone and merges nothing. You play on, "Not saved" shows from your next change, and quitting says that the save was changed. A save that has gone missing or empty is written again, whole, at your next change or when you quit. If you delete the lock, a second copy can start. The first of the two to save a change keeps the save, and the other says "Not saved".
 
@@ -59,7 +59,7 @@ If something else changes the save during play, as when you restore a backup, th
 
 **Only tested,** besides what's named above:
 - **The keys.** The proofs are about the moves. That each key makes its own move and changes nothing else is only tested: for example, that U and the arrows keep your hints and stars, and that [, ] and Enter keep the other levels. So is that R does nothing behind the help or the list, or on a small terminal.
-- **That your progress reaches the next run.** That includes saving each change before it's shown, keeping the other seeds in the file, surviving a kill, refusing a damaged save, keeping a second copy out, loading each level at the start, writing a missing save again, and saying "Not saved". The tests draw runs of changes, restores, deletions and second copies, and race two copies that have lost their lock.
+- **That your progress reaches the next run.** That includes saving each change before it's shown, keeping the other seeds in the file, surviving a kill, refusing a damaged save, keeping a second copy out, loading each level at the start, writing a missing save again, trying again on quitting, and saying "Not saved". The tests draw runs of changes, restores, deletions and second copies, and race two copies that have lost their lock.
 - **The finished screen.** The proofs are about the pancake's pixels, where no topping covers a cut, a hint or the knife's aim. But the guests' numbers and the toppings' symbols are drawn over those pixels, and at the smaller size so are the whole toppings. The tests read the screen back at both sizes, for the letters, cuts, dashes, colors and toppings, for a topping that hides a line that misses it, and for each served guest's number, color and toppings.
 - That every pancake has some of each topping, and that toppings don't overlap.
 - The list of levels, the stars as they're shown, the messages, the options, and how many colors each terminal is sent.

@@ -6,7 +6,8 @@ import ./save_file { SaveFile }
 
 pub type Autosave {
   save: SaveFile,
-  // What was last written, or failed to be. A write that fails isn't tried again until a change.
+  // What was last written, or failed to be. A write that fails is only tried again at a change, or
+  // at the end.
   last_tried: SeedProgress? = none,
   // Why the last write failed, if it did.
   pub readonly failure: io.Error? = none,
@@ -21,9 +22,10 @@ pub fn Autosave.catch_up(edit self, app: App) {
   if has_changed { @write(app.seed, latest) }
 }
 
-// The save may have been deleted or replaced since the last change.
+// This is the last chance for a write that failed, and to notice that the save was deleted or
+// replaced after the last change.
 pub fn Autosave.finish(edit self, app: App) {
-  if @failure is none and not @save.is_intact() { @write(app.seed, app.progress()) }
+  if @failure is not none or not @save.is_intact() { @write(app.seed, app.progress()) }
 }
 
 fn Autosave.write(edit self, seed: Int, latest: SeedProgress) {
