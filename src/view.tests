@@ -203,6 +203,36 @@ test "a key does the same whichever way the terminal sends it" {
   expect app_after(before + other) == app_after(before + usual)
 }
 
+test "Esc and any key that arrive together do what they would one at a time" {
+  (before, size) = (each("ai", "aib", "aiemck", "aibs", "aib\t"), each(small_screen, (79, 24)))
+  start = app_after(before)
+  for code in 1..=127 {
+    key = "{Char(u8(code))}"
+    var together = copy start, apart = copy start
+    _ = type_keys(edit together, "\x1b{key}", size)
+    _ = type_keys(edit apart, "\x1b", size)
+    _ = type_keys(edit apart, key, size)
+    expect (key, together) == (key, apart)
+  }
+}
+
+test "special keys and the terminal's replies aren't taken for Esc and other keys" {
+  sent = each(
+    "\x1bOP",                          // F1
+    "\x1b[[A",                         // F1 on the Linux console
+    "\x1b[3~",                         // Delete
+    "\x1b[1;3C",                       // Alt and an arrow
+    "\x1b[O",                          // the focus was lost
+    "\x1b[12;40R",                     // where the cursor is
+    "\x1b[?62;4c",                     // what the terminal can do
+    "\x1b]11;rgb:0000/0000/0000\x07",  // its background color
+    "\x1b[200~\x1b[\x1b[201~",         // a paste
+  )
+
+  before = each("aib", "aibs", "aib\t")
+  expect app_after(before + sent) == app_after(before)
+}
+
 test "undo goes back through the cuts in order, after an earlier one was lifted" {
   var app = App.new(0, 7)
   for cut in copy app.game.puzzle.hidden_cuts { app.game.lay(cut) }
