@@ -27,6 +27,8 @@ It needs a terminal of 80 by 24 with 256 colors, and draws the pancake twice as 
 | Tab | Shows the rules |
 | Q | Quits |
 
+Arrows and other special keys are sent as Esc, `[` or a capital `O`, and something more. So Esc and one of those two are two keys only if nothing follows straight after them. A third key within 50 ms is read with them as one special key, which is usually ignored. In tmux that goes for a third key within half a second of the Esc, which `set -s escape-time 10` shortens. And an arrow that a slow connection holds up for over 50 ms in the middle is read as separate keys.
+
 Level 1 has one cut and two guests. From level 7 on, every pancake has four cuts and eight guests.
 
 A pancake's first win earns three stars if you had seen none of its hints, one if you had seen them all, and otherwise two. Hints that R cleared still count as seen, each just once. Nothing changes the stars afterward.
@@ -58,7 +60,7 @@ If something else changes the save during play, as when you restore a backup, th
 - **An order's words have the right numbers,** with a plus just when more will do. Putting them beside the right guest is only tested.
 
 **Only tested,** besides what's named above:
-- **The keys.** The proofs are about the moves. That each key makes its own move and changes nothing else is only tested: for example, that U and the arrows keep your hints and stars, and that [, ] and Enter keep the other levels. So is that R does nothing behind the help or the list, or on a small terminal.
+- **The keys.** The proofs are about the moves. That each key makes its own move and changes nothing else is only tested: for example, that U and the arrows keep your hints and stars, and that [, ] and Enter keep the other levels. So is that R does nothing behind the help or the list, or on a small terminal, and that Esc and a key that arrive together do what they would apart.
 - **That your progress reaches the next run.** That includes saving each change before it's shown, keeping the other seeds in the file, surviving a kill, refusing a damaged save, keeping a second copy out, loading each level at the start, writing a missing save again, trying again on quitting, and saying "Not saved". The tests draw runs of changes, restores, deletions and second copies, and race two copies that have lost their lock.
 - **The finished screen.** The proofs are about the pancake's pixels, where no topping covers a cut, a hint or the knife's aim. But the guests' numbers and the toppings' symbols are drawn over those pixels, and at the smaller size so are the whole toppings. The tests read the screen back at both sizes, for the letters, cuts, dashes, colors and toppings, for a topping that hides a line that misses it, and for each served guest's number, color and toppings.
 - That every pancake has some of each topping, and that toppings don't overlap.

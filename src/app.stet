@@ -110,9 +110,20 @@ pub fn App.turn_knife(edit self, steps: Int) {
   @knife.turn(steps)
 }
 
-pub fn App.cancel(edit self) {
+fn App.cancel(edit self) {
   @notice = none
   @knife.cancel()
+}
+
+// Closes the help or the list, or else cancels.
+pub fn App.back_out(edit self) {
+  if @is_reading_help {
+    @is_reading_help = false
+  } else if @marked_level is not none {
+    @marked_level = none
+  } else {
+    @cancel()
+  }
 }
 
 spec fn cuts_after_picking(game: Game, cut: Cut) -> [Cut] {

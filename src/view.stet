@@ -3,7 +3,7 @@ import extra/term_ui as ui
 import extra/tui { Run, Style }
 import ./app { App, Notice }
 import ./game { Game }
-import ./geometry { notch_count }
+import ./geometry { Notch, notch_count }
 import ./kitchen { Level }
 import ./knife { cut_name, notch_letter }
 import ./level_list
@@ -28,7 +28,9 @@ pub fn show(edit app: App, is_unsaved: Bool = false) {
   if is_letter_pressed('Q') { ui.quit() }
   title = if is_unsaved { not_saved } else { usual_title }
   ui.with_size((columns, rows) => {
-    zoom = Zoom.largest_within(columns - order_list.width - 1, rows - rows_of_text) else {
+    largest = Zoom.largest_within(columns - order_list.width - 1, rows - rows_of_text)
+    handle_escape_pairs(edit app, has_room: largest is not none)
+    zoom = largest else {
       if is_unsaved { ui.styled_text([not_saved]) }
       return ui.text(
         "The pancake needs a terminal of 80 by 24. Make this one larger, or press Q to quit."
@@ -117,7 +119,7 @@ const help_text = """
 fn show_help(edit app: App) {
   ui.dialog("help", "How to play", width: :fixed(76), () => {
     for line in help_text.lines() { ui.label(line) }
-    if ui.is_pressed(:tab) or ui.is_pressed(:escape) { app.is_reading_help = false }
+    if ui.is_pressed(:tab) or ui.is_pressed(:escape) { app.back_out() }
     if is_letter_pressed('Q') { ui.quit() }
   })
 }
@@ -131,7 +133,7 @@ fn handle_keys(edit app: App) {
   if ui.is_pressed(:left) { app.turn_knife(-1) }
   if ui.is_pressed(:char(' ')) { app.pick(app.knife.at) }
   if ui.is_pressed(:enter) { app.confirm() }
-  if ui.is_pressed(:escape) { app.cancel() }
+  if ui.is_pressed(:escape) { app.back_out() }
   if is_letter_pressed('U') or is_backspace_pressed() { app.undo() }
   if is_letter_pressed('R') { app.start_over() }
   if ui.is_pressed(:char('?')) { app.ask_for_hint() }
@@ -145,7 +147,22 @@ fn handle_list_keys(edit app: App, marked: Level) {
   if ui.is_pressed(:up) { app.move_mark(-1) }
   if ui.is_pressed(:down) { app.move_mark(1) }
   if ui.is_pressed(:enter) { app.go_to(marked) }
-  if ui.is_pressed(:escape) or is_letter_pressed('S') { app.marked_level = none }
+  if ui.is_pressed(:escape) or is_letter_pressed('S') { app.back_out() }
+}
+
+// Arrows begin with Esc and [ or O. When nothing follows those two, the library reports them as one
+// key with Alt, even though Alt is turned off.
+fn handle_escape_pairs(edit app: App, has_room: Bool) {
+  ui.intercept_keys(event => {
+    :key(:char(second), :alt) = event else return false
+    if second is not '[' | 'O' { return false }
+
+    // A screen that's too small only takes the keys of the help.
+    if has_room or app.is_reading_help { app.back_out() }
+    if has_room and second == '[' { app.change_level(-1) }
+    if has_room and second == 'O' { app.pick(Notch('O' - 'A')) }
+    true
+  })
 }
 
 fn is_letter_pressed(capital: Char) -> Bool {
