@@ -72,10 +72,11 @@ fn solved_screen(variables: [(Str, Str)]) -> tui.Frame {
   pane.frame(0)
 }
 
-test "eight guests' pieces have eight colors on a terminal that's just called xterm" {
+test "eight guests' pieces have eight colors on a terminal whose 256 the library misses" {
   run_as_written()
-  numbers = screens.cells_of(solved_screen([("TERM", "xterm")]))
-    .filter(cell => cell.column < 45 and 0 < cell.row < 22 and cell.symbol.is_digit())
+  numbers = screens.cells_of(solved_screen([
+    ("TERM", each("xterm", "screen-256color-bce", "konsole")),
+  ])).filter(cell => cell.column < 45 and 0 < cell.row < 22 and cell.symbol.is_digit())
   expect Set.of(numbers.map(cell => "{cell.style.background}")).size == 8
 }
 
