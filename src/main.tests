@@ -90,15 +90,27 @@ test "every terminal that has 256 colors shows the same screen" {
   expect solved_screen([("TERM", "screen"), ("TMUX", "socket,1,0")]).runs() == expected.runs()
 }
 
+test "so does each variant of those terminals" {
+  run_as_written()
+  expected = solved_screen([("TERM", "xterm-256color")])
+  family = each("screen-256color", "rxvt-unicode-256color", "st256color", "256color", "konsole")
+  name = family + each("", "-bce", "-bce-s", "-italic", ".linux", "2")
+  expect solved_screen([("TERM", name)]).runs() == expected.runs()
+}
+
 test "a terminal that may only have 16 colors isn't sent more" {
   run_as_written()
-  screen = solved_screen([("TERM", each("linux", "screen", "xterm-16color", "vt100"))])
+  screen =
+    solved_screen([("TERM", each("linux", "screen", "xterm-16color", "vt100", "not-konsole"))])
   expect screen.text().contains("8 of 8 guests served") and not Stdout.out.contains("8;5;")
 }
 
 test "NO_COLOR turns the colors off on any terminal" {
   run_as_written()
-  screen = solved_screen([("TERM", each("xterm", "xterm-256color", "linux")), ("NO_COLOR", "1")])
+  screen = solved_screen([
+    ("TERM", each("xterm", "xterm-256color", "linux", "screen-256color-bce", "konsole")),
+    ("NO_COLOR", "1"),
+  ])
   expect screen.text().contains("8 of 8 guests served")
   expect screens.cells_of(screen)
     .all(cell => cell.style.color == :usual and cell.style.background == :usual)
