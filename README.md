@@ -10,6 +10,8 @@ A slicing puzzle for the terminal. A pancake arrives scattered with berries (●
 
 It needs a terminal of 80 by 24 with 256 colors, and draws the pancake twice as large from 116 by 44. Quitting with Q prints the seed and the level.
 
+If pieces share colors, your terminal wasn't recognized as having 256. To get them all, start it as `TERM=xterm-256color stet run`, with NO_COLOR unset.
+
 ## Playing
 "2 berries" means exactly two, and "2+ berries" two or more. A topping that an order doesn't mention doesn't matter. Each piece takes its own color and serves at most one guest, and the pieces are handed out for you. A cut that touches a topping is refused.
 

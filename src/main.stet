@@ -53,8 +53,10 @@ const time_to_stop = 5s
 fn color_support() -> ColorSupport {
   detected = terminal.palette(:output)
   name = Env.get("TERM") else return detected
-  has_256 =
-    name is "xterm" | "putty" | "tmux" or name.ends_with("-256color") or settings.has("TMUX")
+  has_256 = name is "xterm" | "putty" | "tmux"
+    or name.contains("256color")
+    or name.starts_with("konsole")
+    or settings.has("TMUX")
   if detected is :ansi16 and has_256 { :ansi256 } else { detected }
 }
 
