@@ -57,12 +57,12 @@ test "a level that doesn't exist is refused" {
   expect main() == 2 and Log.lines.any(line => line.contains("--level"))
 }
 
-// Solves a pancake for eight and quits, and returns the last screen that the terminal showed.
-fn solved_screen(variables: [(Str, Str)]) -> tui.Frame {
+// Types on a pancake for eight and quits, and returns the last screen that the terminal showed.
+fn last_screen(variables: [(Str, Str)], seed: Int, keys: Str) -> tui.Frame {
   Env.vars = Map.of(variables, ((name, value)) => (name, value))
-  Env.arguments = ["--seed", "3", "--level", "7", "--no-save"]
+  Env.arguments = ["--seed", "{seed}", "--level", "7", "--no-save"]
   Stdout.out = []
-  Stdin.after(1s, "goejbmbj")
+  Stdin.after(1s, keys)
   Stdin.after(2s, "q")
   expect main() == 0
 
@@ -71,6 +71,8 @@ fn solved_screen(variables: [(Str, Str)]) -> tui.Frame {
   _ = pane.push(Stdout.out.cut_bytes(leave_screen).0)
   pane.frame(0)
 }
+
+fn solved_screen(variables: [(Str, Str)]) -> tui.Frame { last_screen(variables, 3, "goejbmbj") }
 
 test "eight guests' pieces have eight colors on a terminal whose 256 the library misses" {
   run_as_written()
@@ -114,4 +116,12 @@ test "NO_COLOR turns the colors off on any terminal" {
   expect screen.text().contains("8 of 8 guests served")
   expect screens.cells_of(screen)
     .all(cell => cell.style.color == :usual and cell.style.background == :usual)
+}
+
+test "the clear notches are called bold under NO_COLOR, and otherwise green" {
+  run_as_written()
+  (variable, look) = each(("NO_COLOR", "bold"), ("OTHER", "green"))
+  expect last_screen([("TERM", "xterm-256color"), (variable, "1")], 8, "d")
+    .text()
+    .contains("From D to where? The {look} notches are clear of toppings. Esc cancels.")
 }

@@ -496,6 +496,13 @@ test "the win's message gives the stars, and the top line keeps them" {
   expect top_line(screen_after("{hints}aiem{each("", "uu")}")).contains(symbols)
 }
 
+test "a win on the highest level says that it was the last, and Enter stays there" {
+  var app = App.new(8, Int.max_value())
+  expect type_keys(edit app, "ckgpafdk" + each("", "\r"))
+    .contains("Everyone is served, with no hints! 3 stars. That was the last pancake.")
+  expect app.level == Int.max_value()
+}
+
 test "later hints, cuts and wins don't change the stars" {
   var app = App.new(8, 1)
   expect type_keys(edit app, "ci").contains("no hints! 3 stars.")
