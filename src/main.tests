@@ -3,6 +3,7 @@ import sockets { FakeSignals }
 import system { FakeDisk, FakeEnv, FakeLog, FakeStdin, FakeStdout }
 import unix { FakeTerminal }
 import extra/tui
+import ./geometry
 import ./screens
 
 fn env_with_home() -> FakeEnv {
@@ -124,4 +125,28 @@ test "the clear notches are called bold under NO_COLOR, and otherwise green" {
   expect last_screen([("TERM", "xterm-256color"), (variable, "1")], 8, "d")
     .text()
     .contains("From D to where? The {look} notches are clear of toppings. Esc cancels.")
+}
+
+test "on any terminal, the notches that look as the status says are the clear ones" {
+  run_as_written()
+  name = each("xterm-256color", "konsole", "linux", "vt100", "dumb", "")
+  screen =
+    last_screen([("TERM", name), each(("NO_COLOR", "1"), ("NO_COLOR", ""), ("OTHER", "1"))], 8, "d")
+  says_green = screen.text().contains("The green notches")
+  expect says_green != screen.text().contains("The bold notches")
+  expect says_green == screens.cells_of(screen).any(cell => cell.style.color != :usual)
+
+  notches = screens.cells_of(screen).filter(
+    cell => cell.column < 45
+      and 0 < cell.row < 22
+      and cell.symbol is 'A'..='P'
+      and cell.symbol != 'D'
+  )
+  expect notches.size == 15
+  for notch in notches {
+    var tried = App.new(8, 7)
+    for letter in ['D', notch.symbol] { tried.pick(geometry.Notch(Int(letter) - 'A')) }
+    is_marked = if says_green { notch.style.color != :usual } else { notch.style.bold }
+    expect is_marked == (tried.game.cuts.size == 1)
+  }
 }

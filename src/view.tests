@@ -503,6 +503,15 @@ test "a win on the highest level says that it was the last, and Enter stays ther
   expect app.level == Int.max_value()
 }
 
+test "a win offers the next pancake just when Enter brings one" (seed: Int, drawn: Level) {
+  level = each(drawn, Int.max_value() - 1, Int.max_value())
+  var app = App.new(seed, level)
+  screen = type_keys(edit app, app.game.puzzle.hidden_cuts.map(cut => cut_name(cut)).join(""))
+  _ = type_keys(edit app, "\r")
+  expect screen.contains("Press Enter for the next pancake.") == (app.level != level)
+  expect screen.contains("That was the last pancake.") == (app.level == level)
+}
+
 test "later hints, cuts and wins don't change the stars" {
   var app = App.new(8, 1)
   expect type_keys(edit app, "ci").contains("no hints! 3 stars.")
