@@ -52,6 +52,7 @@ The owner may want these otherwise.
 - Closing the terminal, or a signal such as SIGTERM, checks and writes the save as quitting does.
 - After a save fails, "Not saved" takes the title's place until a later change is saved. Quitting tries once more, says "Not saved" only if that fails too, and has its usual exit code.
 - A new pancake has some of each kind of topping, and at most five toppings on a piece of the hidden solution.
+- Without color, the status calls the clear notches "bold" and not "green". A win on the highest level says "That was the last pancake.", and Enter stays there.
 - A served guest's number is left off a piece that has no room for it.
 - It uses 256 colors inside tmux, and where TERM is xterm, putty or tmux, contains 256color or begins with konsole, even if they aren't detected. NO_COLOR turns colors off. In 16 colors, pieces can look alike, and no patterns are drawn.
 - On a terminal smaller than 80 by 24, the game waits, and takes no cuts.

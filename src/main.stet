@@ -63,18 +63,21 @@ fn color_support() -> ColorSupport {
 data State { app: App, autosave: Autosave? }
 
 // Saving comes first, so the player never sees a change that's neither saved nor warned of.
-fn save_and_show(edit state: State) {
+fn save_and_show(edit state: State, has_color: Bool) {
   if edit state.autosave is some(autosave) { autosave.catch_up(state.app) }
-  view.show(edit state.app, is_unsaved: state.autosave?.failure is not none)
+  view.show(edit state.app, is_unsaved: state.autosave?.failure is not none, has_color: has_color)
 }
 
 // Takes over the terminal, runs the view until it ends, and then puts the terminal back.
 fn run_on_screen(edit state: State) -> ui.Ending {
+  palette = color_support()
+  has_color = palette is not :plain | :no_color
+
   // The game reads single keys, so Esc and a quick letter after it are two keys.
-  ui_options = ui.Options { uses_mouse: false, uses_alt: false, palette: color_support() }
+  ui_options = ui.Options { uses_mouse: false, uses_alt: false, palette }
   (ending, received) = terminal.full_screen(time_to_stop, screen => with ScreenIo = screen.io() {
     ui.run(edit state, ui_options, (edit draft, edit provider) => with ui.View = edit provider {
-      save_and_show(edit draft)
+      save_and_show(edit draft, has_color)
     })
   })
 

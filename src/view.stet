@@ -24,7 +24,7 @@ const not_saved = Run { text: " Not saved ", style: Style { ..warning, reverse: 
 const rows_of_text = 3
 
 // This runs again after every key, so the state changes only inside a handler.
-pub fn show(edit app: App, is_unsaved: Bool = false) {
+pub fn show(edit app: App, is_unsaved: Bool = false, has_color: Bool = true) {
   if is_letter_pressed('Q') { ui.quit() }
   title = if is_unsaved { not_saved } else { usual_title }
   ui.with_size((columns, rows) => {
@@ -44,7 +44,7 @@ pub fn show(edit app: App, is_unsaved: Bool = false) {
       ui.column(padding: padding, () => show_levels(app, title, marked, height))
       handle_list_keys(edit app, marked)
     } else {
-      ui.column(padding: padding, () => show_table(app, title, zoom))
+      ui.column(padding: padding, () => show_table(app, title, zoom, has_color))
       handle_keys(edit app)
     }
   })
@@ -52,7 +52,7 @@ pub fn show(edit app: App, is_unsaved: Bool = false) {
   if app.is_reading_help { show_help(edit app) }
 }
 
-fn show_table(app: App, title: Run, zoom: Zoom) {
+fn show_table(app: App, title: Run, zoom: Zoom, has_color: Bool) {
   ui.styled_text(
     [
       title,
@@ -71,7 +71,7 @@ fn show_table(app: App, title: Run, zoom: Zoom) {
     order_list.show(app.game, app.level, zoom.rows())
   })
 
-  (message, style) = status(app)
+  (message, style) = status(app, has_color)
   ui.label(" {message}", style: style)
   show_keys("A-P ←→ Space cut  U undo  R reset  ? hint  [ ] level  S list  Tab help  Q quit")
 }
@@ -174,16 +174,19 @@ fn is_backspace_pressed() -> Bool {
   ui.is_pressed(:backspace) or ui.is_pressed(:char('h'), mods: :ctrl)
 }
 
-fn status(app: App) -> (Text, Style) {
+fn status(app: App, has_color: Bool) -> (Text, Style) {
   if app.notice is some(notice) { return notice_text(notice, app.game) }
   if app.knife.start is some(start) {
+    look = if has_color { "green" } else { "bold" }
     return (
-      "From {notch_letter(start)} to where? The green notches are clear of toppings. Esc cancels.",
+      "From {notch_letter(start)} to where? The {look} notches are clear of toppings. Esc cancels.",
       Style {},
     )
   }
 
-  if app.game.is_won() and app.game.award is some(award) { return (praise(award), good_news) }
+  if app.game.is_won() and app.game.award is some(award) {
+    return (praise(award, app.level), good_news)
+  }
 
   if app.game.cuts.size == app.game.cuts_allowed() {
     return ("Someone is still hungry. Press U, or pick a cut's two notches to lift it.", Style {})
@@ -192,7 +195,7 @@ fn status(app: App) -> (Text, Style) {
   ("Type the letters of two notches to cut between them.", Style {})
 }
 
-fn praise(award: Award) -> Text {
+fn praise(award: Award, level: Level) -> Text {
   help = if award.hints_seen == 0 {
     "no hints"
   } else {
@@ -200,7 +203,13 @@ fn praise(award: Award) -> Text {
   }
 
   earned = award.stars.with_noun("star", "stars")
-  "Everyone is served, with {help}! {earned}. Press Enter for the next pancake."
+  next = if level == Int.max_value() {
+    "That was the last pancake."
+  } else {
+    "Press Enter for the next pancake."
+  }
+
+  "Everyone is served, with {help}! {earned}. {next}"
 }
 
 fn notice_text(notice: Notice, game: Game) -> (Text, Style) {

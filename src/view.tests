@@ -636,10 +636,11 @@ test "a long list scrolls to keep the mark in sight, and fits the smallest scree
 }
 
 test "the longest top line and the longest praise fit the smallest screen" {
-  var app = App.new(0, Int.max_value())
+  (level, ending) = each((Int.max_value() - 1, "next pancake."), (Int.max_value(), "last pancake."))
+  var app = App.new(0, level)
   cuts = app.game.puzzle.hidden_cuts.map(cut => cut_name(cut)).join("")
   screen = type_keys(edit app, each("", "??") + cuts + "????\x1b")
-  expect screen.contains("★★") and screen.contains("next pancake.") and not screen.contains("…")
+  expect screen.contains("★★") and screen.contains(ending) and not screen.contains("…")
 }
 
 test "the help and the line of keys mention S" {
