@@ -56,7 +56,7 @@ If something else changes the save during play, as when you restore a backup, th
 - **A level that you leave comes back the same within a run,** with its cuts and hints in order, its cleared hints and its stars. Going to a level leaves the others alone.
 - **A saved pancake gets back only the cuts and hints that it allows,** whatever the save holds, and keeps its stars. That the good cuts survive beside a bad one is only tested.
 - **The save's format loses nothing,** and a save that's refused as damaged, unreadable or in use isn't written. The seed chosen for `--new` isn't among those that were loaded.
-- **The game only writes over a save that it has just seen to be missing, empty or its own,** which means the bytes that it has on record as last read, written or tried. It writes no other file but the lock. Keeping that record right is only tested, and the last look before the file is replaced is the standard library's.
+- **The game only writes over a save that it has just seen to be missing, empty or its own,** which means the bytes that it has on record as last read, written or tried. Keeping that record right is only tested, and the last look before the file is replaced is the standard library's.
 - **Each piece has its own color.** Wherever the bare pancake shows, two pixels have the same color exactly when no cut runs between them. On a terminal that has or reports only 16 colors, several pieces can look alike.
 - **No pixel gives away a hidden cut,** and a hint's dashes are only drawn within half a pixel of a cut that was revealed. That the text gives nothing away is only tested.
 - **An order's words have the right numbers,** with a plus just when more will do. Putting them beside the right guest is only tested.

@@ -23,6 +23,9 @@ claim never uses files except [
   file_changes.Snapshot.replace_if_unchanged,
 ]
 
+// These two claim that what was read is nobody else's progress.
+claim never uses file_changes.Snapshot.replace_if_unchanged except [SaveFile.open, SaveFile.write]
+
 // Cut a pancake so that every guest gets the toppings they ordered.
 data Options {
   seed: Int?,       // which pancakes to make, if not the last ones
