@@ -1,7 +1,7 @@
 // Plays the built program, PROGRAM, on a terminal of its own: it solves a pancake of the hardest
 // kind by reading the hints from the screen, and moves on to the next. It's then killed, and
-// another run carries on, starts that pancake over and quits. The save has 100,000 other pancakes
-// in it.
+// another run carries on, starts that pancake over and quits. Two more runs have the save deleted
+// and replaced under them. The save has 100,000 other pancakes in it.
 import exec
 import io
 import net
@@ -72,6 +72,18 @@ fn carry_on() {
   check_exit(child, terminal, 0)
 }
 
+// Meddles with the save while a game has it open, and quits, which has to print `farewell`.
+fn quit_after(farewell: Str, meddle: fn() fails io.Error) {
+  child = start()
+  terminal = Exec.stream(child, :input) else panic("it has no terminal")
+  var screen = tui.Pane.new(80, 24, 0)
+  wait_for(terminal, edit screen, "guests served")
+  meddle()
+  terminal.add("q".bytes)
+  wait_for(terminal, edit screen, farewell)
+  check_exit(child, terminal, 0)
+}
+
 fn main() {
   io.save("save", large_save())
   child = start()
@@ -96,4 +108,10 @@ fn main() {
   carry_on()
   if io.read_text("save").count(`"stars"`) != 100_001 { panic("some stars were lost") }
   if io.read_text("save").count(`"cuts":[]`) != 1 { panic("R didn't clear just one pancake") }
+
+  whole = io.read("save")
+  quit_after("To come back", () => io.remove("save"))
+  if io.read("save") != whole { panic("the deleted save wasn't written again, whole") }
+  quit_after("something else changed the save", () => io.save("save", large_save()))
+  if io.read_text("save") != large_save() { panic("the restored save was written over") }
 }
