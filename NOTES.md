@@ -1,9 +1,7 @@
 # Notes
 
 ## Open questions
-The owner may want these otherwise.
-- **Do the hints that R cleared still count toward the stars?** They do, by rule 8, or anyone could read every hint, press R and earn three stars. So a win with no hints on the screen can say "with 2 hints".
-- **Is an unwon level "new" again once R has cleared its hints?** It stays "started", since those hints still count. If it only had cuts, it's new again.
+None.
 
 ## Rules that must always hold
 1. A topping is on the side of a cut where it really lies, however close the cut comes, and it counts on exactly one piece.
@@ -37,7 +35,8 @@ The owner may want these otherwise.
 - R does nothing while the help or the list is open, or the terminal is too small.
 - Any level can be reached without winning.
 - A pancake keeps its cuts and its hints in order, and its stars, but not a cut that's half picked or refused.
-- The first win, by laying or lifting a cut, earns three stars with no hints seen, one with all of them seen, and otherwise two. The win's message counts only the hints seen by then.
+- The first win, by laying or lifting a cut, earns three stars with no hints seen, one with all of them seen, and otherwise two. The win's message counts only the hints seen by then, including those that R cleared.
+- After R, an unwon level stays "started" if it had hints, and is new again if it only had cuts.
 - The list of levels has levels 1 to 7, the current one, and any other with cuts, stars or hints, even cleared ones. Closing it leaves a half-picked cut as it was, and Enter drops that cut, even on the current level.
 - Each change is saved as it happens, and so is opening a pancake. So a seed that was only looked at isn't new to `--new`.
 - Rules 8 and 11 only carry what was saved into the next run. A hint, a win or an R under `--no-save`, or one that's lost to "Not saved", counts just in its own run.
@@ -49,10 +48,12 @@ The owner may want these otherwise.
 - The save's lock is an empty file beside it, with `.lock` added to the name. It stays there, and locks nobody out once the game has ended.
 - Only a save's bytes count, so an exact copy isn't a change. If a save that was changed is put back as this run left it, or is deleted or emptied, saving carries on.
 - A folder, a pipe or a device in the save's place counts as a change. A save that can't be read during play isn't written, and that's "Not saved" too.
+- If the save's folder is away on quitting, that's "Not saved", even if every change had been saved.
 - Closing the terminal, or a signal such as SIGTERM, checks and writes the save as quitting does.
 - After a save fails, "Not saved" takes the title's place until a later change is saved. Quitting tries once more, says "Not saved" only if that fails too, and has its usual exit code.
 - A new pancake has some of each kind of topping, and at most five toppings on a piece of the hidden solution.
 - Without color, the status calls the clear notches "bold" and not "green". A win on the highest level says "That was the last pancake.", and Enter stays there.
 - A served guest's number is left off a piece that has no room for it.
 - It uses 256 colors inside tmux, and where TERM is xterm, putty or tmux, contains 256color or begins with konsole, even if they aren't detected. NO_COLOR turns colors off. In 16 colors, pieces can look alike, and no patterns are drawn.
+- Alt with `[` or a capital `O` is read as Esc and that key, as Alt with any other is.
 - On a terminal smaller than 80 by 24, the game waits, and takes no cuts.

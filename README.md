@@ -77,7 +77,7 @@ Outside of making a pancake, overflow and indexes are checked as the program run
 | orders, serving | What guests want; the matching |
 | puzzle, kitchen | A pancake that's known to be solvable; making new ones |
 | game, stars | The player's cuts and hints; what a first win earns |
-| progress, save_file, autosave | What's saved and where a run starts; the file and its lock; when it's written |
+| progress, save_file, autosave | What's saved and where a run starts; the file, its lock and the check before each write; when it's written |
 | app, knife, view | The interface's state, its keys and its layout |
 | picture, order_list, level_list, palette | Drawing the pancake, the orders and the levels |
 | proofs/ | The longer arguments, by the module that each is about |
