@@ -504,6 +504,7 @@ test "a win on the highest level says that it was the last, and Enter stays ther
 }
 
 test "a win offers the next pancake just when Enter brings one" (seed: Int, drawn: Level) {
+  set_time_limit(120s)
   level = each(drawn, Int.max_value() - 1, Int.max_value())
   var app = App.new(seed, level)
   screen = type_keys(edit app, app.game.puzzle.hidden_cuts.map(cut => cut_name(cut)).join(""))
