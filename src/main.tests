@@ -68,18 +68,15 @@ fn last_screen(variables: [(Str, Str)], seed: Int, keys: Str) -> tui.Frame {
   expect main() == 0
 
   leave_screen = "\x1b[?1049l"
-  var pane = tui.Pane.new(80, 24, 0)
-  _ = pane.push(Stdout.out.cut_bytes(leave_screen).0)
-  pane.frame(0)
+  screens.replay(Stdout.out.cut_bytes(leave_screen).0)
 }
 
 fn solved_screen(variables: [(Str, Str)]) -> tui.Frame { last_screen(variables, 3, "goejbmbj") }
 
 test "eight guests' pieces have eight colors on a terminal whose 256 the library misses" {
   run_as_written()
-  numbers = screens.cells_of(solved_screen([
-    ("TERM", each("xterm", "screen-256color-bce", "konsole")),
-  ])).filter(cell => cell.column < 45 and 0 < cell.row < 22 and cell.symbol.is_digit())
+  screen = solved_screen([("TERM", each("xterm", "screen-256color-bce", "konsole"))])
+  numbers = screens.pancake_on(screen).cells.filter(cell => cell.symbol.is_digit())
   expect Set.of(numbers.map(cell => "{cell.style.background}")).size == 8
 }
 
@@ -136,12 +133,8 @@ test "on any terminal, the notches that look as the status says are the clear on
   expect says_green != screen.text().contains("The bold notches")
   expect says_green == screens.cells_of(screen).any(cell => cell.style.color != :usual)
 
-  notches = screens.cells_of(screen).filter(
-    cell => cell.column < 45
-      and 0 < cell.row < 22
-      and cell.symbol is 'A'..='P'
-      and cell.symbol != 'D'
-  )
+  notches =
+    screens.pancake_on(screen).cells.filter(cell => cell.symbol is 'A'..='P' and cell.symbol != 'D')
   expect notches.size == 15
   for notch in notches {
     var tried = App.new(8, 7)

@@ -8,19 +8,16 @@ import server/scenarios {
   write_file,
 }
 import ./main
+import ./screens
+import ./sessions { up }
 
 const save = "/here/.fair-cuts-of-pancake"
-const up = "\x1b[A"
 
 fn at_home(scene: fn()) {
   scenarios.run(main.main, autostart: false, settings: ["HOME=/here"], scene)
 }
 
-fn frame(game: HostProcess) -> tui.Frame {
-  var pane = tui.Pane.new(80, 24, 0)
-  _ = pane.push(game.terminal_output().bytes)
-  pane.frame(0)
-}
+fn frame(game: HostProcess) -> tui.Frame { screens.replay(game.terminal_output().bytes) }
 
 fn screen(game: HostProcess) -> Text { frame(game).text() }
 

@@ -1,6 +1,17 @@
 // Reads a drawn frame as a player would, without the help of the code that drew it.
 import extra/tui { Color, Frame, Style }
-import ./geometry { Cut, Point, notch_point }
+import ./geometry { Cut, Point, middle, notch_point }
+
+// The smallest screen for each size of picture.
+pub const small_screen = (80, 24)
+pub const large_screen = (116, 44)
+
+// Returns what a small terminal shows once it has been sent this output.
+pub fn replay(output: [u8]) -> Frame {
+  var pane = tui.Pane.new(small_screen.0, small_screen.1, 0)
+  _ = pane.push(output)
+  pane.frame(0)
+}
 
 pub data Cell { column: Int, row: Int, symbol: Char, style: Style }
 
@@ -63,4 +74,47 @@ pub fn distance_to_cut(cut: Cut, point: Point) -> F64 {
 // Two points are on the same piece if these are the same.
 pub fn sides(cuts: [Cut], point: Point) -> List<Bool> {
   cuts.map(cut => distance_to_cut(cut, point) > 0.0)
+}
+
+// The orders are at the right edge, with a blank column before them.
+pub const order_columns = 34
+
+// The part of a screen that's left of the orders, and between the title and the status.
+pub data Pancake { cells: List<Cell>, scale: Scale }
+
+// The frame has to be a `small_screen` or a `large_screen`.
+pub fn pancake_on(frame: Frame) -> Pancake {
+  (rows_above, rows_below) = (1, 2)
+  (columns, rows) = (frame.columns - order_columns - 1, frame.rows - rows_above - rows_below)
+  Pancake {
+    cells: cells_of(frame)
+      .filter(cell => cell.column < columns and rows_above <= cell.row < rows_above + rows),
+    scale: Scale {
+      column: columns / 2,
+      row: rows_above + rows / 2,
+      width: if frame.columns == large_screen.0 { 18 } else { 36 },
+    },
+  }
+}
+
+pub fn Pancake.dots(self) -> List<Dot> { @scale.dots_of(@cells) }
+
+pub fn Pancake.places_of(self, symbol: Char) -> List<Point> {
+  @cells.filter(cell => cell.symbol == symbol).map(cell => @scale.center_of(cell))
+}
+
+// Returns the point of the rim that's nearest to this letter.
+pub fn Pancake.rim_beside(self, letter: Char) -> Point {
+  [place] = @places_of(letter) else panic("{letter} isn't drawn once")
+  reach = distance(place, middle).to_int_clamped(1, 1000)
+  Point { x: place.x * 676 / reach, y: place.y * 676 / reach }
+}
+
+pub fn top_line(screen: Str) -> Text { screen.lines()[0] }
+
+// Returns the rows of the list of levels, with single spaces, as in "> level 3 started".
+pub fn level_rows(screen: Str) -> List<Text> {
+  screen.lines()
+    .map(line => line.words().list().join(" "))
+    .filter(line => line.starts_with("level ") or line.starts_with("> level "))
 }

@@ -1,4 +1,3 @@
-// A Session runs the view with no terminal.
 import extra/tui
 import ./game { Attempt, Game }
 import ./geometry { Cut, Point, middle }
@@ -8,72 +7,18 @@ import ./puzzle
 import ./samples {
   across, pair_puzzle, plain_game, sample_orders, sample_puzzle, sample_toppings, upright,
 }
-import ./screens { Cell, Scale, cells_of, distance, distance_to_cut, distance_to_line, sides }
+import ./screens {
+  Cell, cells_of, distance, distance_to_cut, distance_to_line, large_screen, level_rows,
+  order_columns, pancake_on, sides, small_screen, top_line,
+}
+import ./sessions {
+  app_after, app_with, cuts_after, down, frame_after, keys_for, left, render, right, sample_app,
+  screen_after, shows_ink, type_keys, up, winning_keys,
+}
 import ./palette
 import ./pieces { Kind, Tally }
 
-const left = "\x1b[D"
-const right = "\x1b[C"
-const up = "\x1b[A"
-const down = "\x1b[B"
-
-fn sample_app() -> App { App { seed: 0, level: 2, game: Game.new(sample_puzzle()) } }
-
-// The smallest screen for each size of picture.
-const small_screen = (80, 24)
-const large_screen = (116, 44)
-
-fn frame_after(edit app: App, keys: Str, size: (Int, Int)) -> tui.Frame {
-  var session = ui.Session.new(size)
-  session.send_keys(keys, uses_alt: false)
-  session.render((edit provider) => with ui.View = edit provider { show(edit app) })
-}
-
-// Returns the text on the screen after these keys are typed.
-fn type_keys(edit app: App, keys: Str, size: (Int, Int) = small_screen) -> Text {
-  frame_after(edit app, keys, size).text()
-}
-
-// The part of a screen that's left of the list, and between the title and the status.
-data Pancake { cells: List<Cell>, scale: Scale }
-
-fn pancake_on(frame: tui.Frame) -> Pancake {
-  (columns, rows) = (frame.columns - order_list.width - 1, frame.rows - rows_of_text)
-  Pancake {
-    cells: cells_of(frame).filter(cell => cell.column < columns and 1 <= cell.row <= rows),
-    scale: Scale {
-      column: columns / 2,
-      row: 1 + rows / 2,
-      width: if frame.columns == large_screen.0 { 18 } else { 36 },
-    },
-  }
-}
-
-fn Pancake.places_of(self, symbol: Char) -> List<Point> {
-  @cells.filter(cell => cell.symbol == symbol).map(cell => @scale.center_of(cell))
-}
-
-// Returns the point of the rim that's nearest to this letter.
-fn Pancake.rim_beside(self, letter: Char) -> Point {
-  [place] = @places_of(letter) else panic("{letter} isn't drawn once")
-  reach = distance(place, middle).to_int_clamped(1, 1000)
-  Point { x: place.x * 676 / reach, y: place.y * 676 / reach }
-}
-
 const letters = "ABCDEFGHIJKLMNOP"
-
-fn screen_after(keys: Str) -> Text {
-  var app = sample_app()
-  type_keys(edit app, keys)
-}
-
-fn app_after(keys: Str) -> App {
-  var app = sample_app()
-  _ = type_keys(edit app, keys)
-  app
-}
-
-fn cuts_after(keys: Str) -> List<Cut> { app_after(keys).game.cuts }
 
 test "two letters lay a cut, in either order and either case" {
   expect cuts_after(each("ai", "ia", "AI")) == [upright]
@@ -102,7 +47,7 @@ test "a cut is drawn between the two letters that were typed, and listed by them
     pancake = pancake_on(frame)
     slack = F64(2 * pancake.scale.width)
     (start, end) = (pancake.rim_beside(from), pancake.rim_beside(to))
-    line = pancake.scale.dots_of(pancake.cells).filter(dot => dot.color == palette.cut_color)
+    line = pancake.dots().filter(dot => dot.color == palette.cut_color)
     expect line.all(dot => distance_to_line(start, end, dot.point).abs() <= slack)
     expect [start, end].all(notch => line.any(dot => distance(dot.point, notch) <= slack))
   }
@@ -125,8 +70,7 @@ test "each topping's symbol is drawn just where it lies, in its kind's colors" {
 test "the right arrow moves clockwise, and the left one back" {
   (keys, letter) = each(("", 'A'), (right, 'B'), (left, 'P'), ("pp{right}", 'A'))
   var app = sample_app()
-  marked =
-    pancake_on(frame_after(edit app, keys, small_screen)).cells.filter(cell => cell.style.reverse)
+  marked = pancake_on(frame_after(edit app, keys)).cells.filter(cell => cell.style.reverse)
   expect marked.map(cell => cell.symbol) == [letter]
 }
 
@@ -152,18 +96,12 @@ test "a refusal names the kind of topping that's in the way" {
 test "the green notches are just those that a cut can reach" {
   var app = App.new(each(0..3), 7)
   start = letters.char_list()[each(0..16)]
-  for cell in pancake_on(frame_after(edit app, "{start}", small_screen)).cells {
+  for cell in pancake_on(frame_after(edit app, "{start}")).cells {
     notch = letters.char_list().find(cell.symbol) else continue
     var tried = copy app
     tried.pick(geometry.Notch(notch))
     expect (cell.style.color == :green) == (tried.game.cuts.size == 1)
   }
-}
-
-fn shows_ink(keys: Str, color: tui.Color) -> Bool {
-  var app = sample_app()
-  pancake = pancake_on(frame_after(edit app, keys, small_screen))
-  pancake.scale.dots_of(pancake.cells).any(dot => dot.color == color)
 }
 
 test "a refused cut stays in sight until the next move, in red if a topping was in its way" {
@@ -255,7 +193,7 @@ test "serving everyone wins" {
 
 test "a win is announced when it comes from lifting a cut" {
   one_order = puzzle.Puzzle.of(sample_toppings, sample_orders[..1], [upright, across])
-  var app = App { seed: 0, level: 2, game: Game.new(one_order else panic("it's unsolvable")) }
+  var app = app_with(one_order else panic("it's unsolvable"))
   expect type_keys(edit app, "aiabu").contains("Everyone is served")
 }
 
@@ -290,7 +228,7 @@ data Listing { title: List<Cell>, order: Text }
 fn text_of(cells: [Cell]) -> Text { cells.map(cell => "{cell.symbol}").join("") }
 
 fn listings_on(frame: tui.Frame) -> List<Listing> {
-  cells = cells_of(frame).filter(cell => cell.column >= frame.columns - order_list.width)
+  cells = cells_of(frame).filter(cell => cell.column >= frame.columns - order_columns)
   rows = List.filled_by(frame.rows, row => cells.filter(cell => cell.row == row))
   var listings = List<Listing>()
   for row in 1..frame.rows - 2 {
@@ -325,7 +263,7 @@ fn words_allow(order: Str, tally: Tally) -> Bool {
 
 test "each guest accepts just the pieces that their listed order describes" {
   var app = App.new(each(0..8), each(1, 4, 7))
-  listings = listings_on(frame_after(edit app, "", small_screen))
+  listings = listings_on(frame_after(edit app, ""))
   expect listings.size == app.game.puzzle.orders.size
   for guest, order in app.game.puzzle.orders {
     for berries in 0..=6 {
@@ -346,8 +284,9 @@ test "a guest is told when the only piece for them has gone to someone else" {
 }
 
 test "a served guest's number is written on their piece" {
-  pancake = screen_after("aiem").lines()[1..22].map(line => copy line.char_list().first_items(45))
-  expect "123".chars.all(number => pancake.count(line => line.has(number)) == 1)
+  var app = sample_app()
+  pancake = pancake_on(frame_after(edit app, "aiem"))
+  expect "123".chars.all(number => pancake.places_of(number).size == 1)
 }
 
 fn count_symbols(cells: [Cell]) -> Tally {
@@ -471,18 +410,15 @@ test "any keys on any screen leave a game that the hints can finish" (
   set_time_limit(120s)
   var app = App.new(seed, 1 + seed.floor_mod(7)), session = ui.Session.new((80, 24))
   for choice in choices {
-    _ = session.render((edit provider) => with ui.View = edit provider { show(edit app) })
+    _ = render(edit session, edit app)
     events = session.active_events().filter(event => event is not :key(:char('q' | 'Q'), _))
     session.send_event(events[choice % events.size])
   }
 
   _ = type_keys(edit app, "", (columns, rows))
   _ = type_keys(edit app, "\x1buuuuu????")
-  hinted = app.game.hints.map(hint => cut_name(hint)).join("")
-  expect type_keys(edit app, hinted).contains("Everyone is served")
+  expect type_keys(edit app, keys_for(app.game.hints)).contains("Everyone is served")
 }
-
-fn top_line(screen: Str) -> Text { screen.lines()[0] }
 
 test "the win's message gives the stars, and the top line keeps them" {
   (hints, words, symbols) = each(
@@ -507,7 +443,7 @@ test "a win offers the next pancake just when Enter brings one" (seed: Int, draw
   set_time_limit(120s)
   level = each(drawn, Int.max_value() - 1, Int.max_value())
   var app = App.new(seed, level)
-  screen = type_keys(edit app, app.game.puzzle.hidden_cuts.map(cut => cut_name(cut)).join(""))
+  screen = type_keys(edit app, winning_keys(app))
   _ = type_keys(edit app, "\r")
   expect screen.contains("Press Enter for the next pancake.") == (app.level != level)
   expect screen.contains("That was the last pancake.") == (app.level == level)
@@ -521,7 +457,7 @@ test "later hints, cuts and wins don't change the stars" {
 }
 
 test "lifting a cut can be the first win" {
-  var app = App { seed: 0, level: 2, game: Game.new(pair_puzzle()) }
+  var app = app_with(pair_puzzle())
   expect not type_keys(edit app, "emai?").contains("★")
   expect type_keys(edit app, "em").contains("1 hint! 2 stars.")
 }
@@ -534,11 +470,11 @@ test "a hint is still shown, and still counts, after a visit to another level" {
 
 test "a level comes back as it was left, but for a cut that was half picked or refused" {
   var app = App.new(8, 7)
-  before = frame_after(edit app, "??foci{each("", "u", "fofo")}d\x1b", small_screen)
+  before = frame_after(edit app, "??foci{each("", "u", "fofo")}d\x1b")
   game = copy app.game
   _ = type_keys(edit app, each("d", "ae") + each("][", "[ci?]", "]]?[["))
   expect app.game == game and app.knife == Knife {} and app.notice is none
-  expect frame_after(edit app, "d\x1b", small_screen).runs() == before.runs()
+  expect frame_after(edit app, "d\x1b").runs() == before.runs()
 }
 
 test "each level keeps its own stars" {
@@ -546,13 +482,6 @@ test "each level keeps its own stars" {
   expect type_keys(edit app, "ci\r??fpci").contains("with 2 hints! 1 star.")
   expect type_keys(edit app, "[").contains("with no hints! 3 stars.")
   expect top_line(type_keys(edit app, "u][")).contains("★★★")
-}
-
-// Returns the rows of the list of levels, with single spaces, as in "> level 3 started".
-fn level_rows(screen: Str) -> List<Text> {
-  screen.lines()
-    .map(line => line.words().list().join(" "))
-    .filter(line => line.starts_with("level ") or line.starts_with("> level "))
 }
 
 test "S lists the first seven levels, the current one, and the others that were played" {
@@ -614,7 +543,7 @@ test "other keys do nothing in the list" {
 test "Q quits from the list" {
   var app = sample_app(), session = ui.Session.new(small_screen)
   session.send_keys("sq")
-  _ = session.render((edit provider) => with ui.View = edit provider { show(edit app) })
+  _ = render(edit session, edit app)
   expect session.has_quit()
 }
 
@@ -639,8 +568,7 @@ test "a long list scrolls to keep the mark in sight, and fits the smallest scree
 test "the longest top line and the longest praise fit the smallest screen" {
   (level, ending) = each((Int.max_value() - 1, "next pancake."), (Int.max_value(), "last pancake."))
   var app = App.new(0, level)
-  cuts = app.game.puzzle.hidden_cuts.map(cut => cut_name(cut)).join("")
-  screen = type_keys(edit app, each("", "??") + cuts + "????\x1b")
+  screen = type_keys(edit app, each("", "??") + winning_keys(app) + "????\x1b")
   expect screen.contains("★★") and screen.contains(ending) and not screen.contains("…")
 }
 
@@ -663,13 +591,9 @@ test "a level whose saved cuts and hints were all dropped is new" {
 
 test "Not saved shows on every screen, and hides nothing else on the longest top line" {
   var app = App.new(Int.min_value(), Int.max_value())
-  _ = type_keys(edit app, app.game.puzzle.hidden_cuts.map(cut => cut_name(cut)).join("") + "????")
-  var session = ui.Session.new(each(small_screen, large_screen, (79, 24)))
-  session.send_keys(each("", "s", "\t"))
-  frame = session.render((edit provider) => with ui.View = edit provider {
-    show(edit app, is_unsaved: true)
-  })
-
+  _ = type_keys(edit app, winning_keys(app) + "????")
+  size = each(small_screen, large_screen, (79, 24))
+  frame = frame_after(edit app, each("", "s", "\t"), size, is_unsaved: true)
   expect top_line(frame.text()).contains("Not saved") and not frame.text().contains("…")
 }
 
@@ -687,8 +611,8 @@ test "R lifts every cut, U brings none back, and R says so even with nothing to 
 test "R drops a cut that's refused or half picked" {
   var app = App.new(8, 7)
   expect type_keys(edit app, "foae").contains("A-E would go through")
-  pancake = pancake_on(frame_after(edit app, "R", small_screen))
-  colors = pancake.scale.dots_of(pancake.cells).map(dot => dot.color)
+  pancake = pancake_on(frame_after(edit app, "R"))
+  colors = pancake.dots().map(dot => dot.color)
   expect not colors.has(palette.cut_color) and not colors.has(palette.blocked_color)
   expect type_keys(edit app, "drci").contains("Cuts  C-I  ?-?") and app.knife.start is none
 }
