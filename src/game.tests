@@ -1,6 +1,6 @@
 import random
 import ./kitchen
-import ./samples { across, messy, pair_puzzle, sample_puzzle, upright }
+import ./samples { across, lay_hidden_cuts, messy, pair_puzzle, sample_puzzle, upright }
 
 test "guests are served as the cuts are laid" {
   var game = Game.new(sample_puzzle())
@@ -111,7 +111,7 @@ test "a cleared hint still costs stars, and counts once however often it's seen"
   for _ in 0..before { _ = game.reveal_hint() }
   for _ in 0..each(1, 2) { game.start_over() }
   for _ in 0..after { _ = game.reveal_hint() }
-  for cut in copy game.puzzle.hidden_cuts { game.lay(cut) }
+  lay_hidden_cuts(edit game)
   expect game.award == Award { stars, hints_seen: max(before, after) }
 }
 

@@ -1,4 +1,4 @@
-const upright = Cut { from: 0, to: 8 }
+import ./samples { upright }
 
 test "a cut is the same from either end" {
   expect Cut.between(8, 0) == upright and Cut.between(0, 8) == upright

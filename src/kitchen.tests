@@ -1,4 +1,5 @@
 import ./game { Game }
+import ./samples { lay_hidden_cuts }
 
 fn check_pancake(seed: Int, level: Level) {
   made = cook(seed, level)
@@ -14,7 +15,7 @@ fn check_pancake(seed: Int, level: Level) {
 
   var game = Game.new(made)
   expect not game.is_won()
-  for cut in made.hidden_cuts { game.lay(cut) }
+  lay_hidden_cuts(edit game)
   expect game.is_won()
 }
 

@@ -1,5 +1,5 @@
 import ./puzzle
-import ./samples { across, plain_game, sample_puzzle, upright }
+import ./samples { across, lay_hidden_cuts, plain_game, sample_puzzle, upright }
 import ./screens { Dot, Scale, cells_of, distance, distance_to_cut, sides }
 
 fn drawn(game: Game, zoom: Zoom) -> Frame {
@@ -23,7 +23,7 @@ fn is_along(cut: Cut, dot: Dot, zoom: Zoom) -> Bool {
 
 fn solved(seed: Int) -> Game {
   var game = Game.new(kitchen.cook(seed, 7))
-  for cut in copy game.puzzle.hidden_cuts { game.lay(cut) }
+  lay_hidden_cuts(edit game)
   game
 }
 

@@ -1,5 +1,4 @@
-const upright = Cut { from: 0, to: 8 }
-const level = Cut { from: 4, to: 12 }
+import ./samples { across, upright }
 
 const toppings = [
   Topping { kind: :berry, center: Point { x: -200, y: -200 } },
@@ -15,7 +14,7 @@ test "an uncut pancake is one piece with everything on it" {
 }
 
 test "two crossing cuts share the toppings among four quarters" {
-  expect tally_pieces(toppings, [upright, level])[..4]
+  expect tally_pieces(toppings, [upright, across])[..4]
     == [Tally { berries: 1 }, Tally { berries: 1, nuts: 1 }, Tally {}, Tally { butter: 1 }]
 }
 

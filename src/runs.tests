@@ -34,15 +34,6 @@ fn start(arguments: Str) -> HostProcess {
   game
 }
 
-// Plays one run, and returns its last screen.
-fn play(arguments: Str, keys: Str = "") -> Text {
-  game = start(arguments)
-  last = press(game, keys)
-  game.type_text("q")
-  expect game.wait_for_exit(1s) == 0
-  last
-}
-
 // Returns what a game printed after it left the screen.
 fn farewell(game: HostProcess) -> Text {
   (_, some(printed)) = game.terminal_output().cut_text("\x1b[?1049l") else panic("it's on screen")
@@ -53,6 +44,14 @@ fn quit(game: HostProcess) -> Text {
   game.type_text("q")
   expect game.wait_for_exit(1s) == 0
   farewell(game)
+}
+
+// Plays one run, and returns its last screen.
+fn play(arguments: Str, keys: Str = "") -> Text {
+  game = start(arguments)
+  last = press(game, keys)
+  _ = quit(game)
+  last
 }
 
 type Exit = q | ctrl_c | terminated | hung_up
@@ -123,8 +122,7 @@ test "each seed comes back at the level where it was left" with scenarios {
 
     expect press(game, "ho") == list
     expect has_all(press(game, "{up.repeat(5)}\r"), ["level 3\n", "Cuts  C-I  ?-?"])
-    game.type_text("q")
-    expect game.wait_for_exit(1s) == 0
+    _ = quit(game)
 
     expect has_all(play("--seed 9"), ["level 1\n", "Cuts  ?-?"])
     expect play("", "s").contains("seed 9   0 stars in all")

@@ -47,3 +47,7 @@ pub fn pair_puzzle() -> Puzzle {
   order = Order { berries: :exactly(1), nuts: :exactly(1), butter: :exactly(0) }
   Puzzle.of(toppings, [order], [upright, Cut.between(0, 1)]) else panic("the pair is unsolvable")
 }
+
+pub fn lay_hidden_cuts(edit game: Game) {
+  for cut in copy game.puzzle.hidden_cuts { game.lay(cut) }
+}

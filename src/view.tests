@@ -5,7 +5,8 @@ import ./knife { Knife }
 import ./progress { SeedProgress }
 import ./puzzle
 import ./samples {
-  across, pair_puzzle, plain_game, sample_orders, sample_puzzle, sample_toppings, upright,
+  across, lay_hidden_cuts, pair_puzzle, plain_game, sample_orders, sample_puzzle, sample_toppings,
+  upright,
 }
 import ./screens {
   Cell, cells_of, distance, distance_to_cut, distance_to_line, large_screen, level_rows,
@@ -173,7 +174,7 @@ test "special keys and the terminal's replies aren't taken for Esc and other key
 
 test "undo goes back through the cuts in order, after an earlier one was lifted" {
   var app = App.new(0, 7)
-  for cut in copy app.game.puzzle.hidden_cuts { app.game.lay(cut) }
+  lay_hidden_cuts(edit app.game)
   var expected = copy app.game.cuts
   _ = type_keys(edit app, cut_name(expected.remove(each(0..4))))
   while not expected.is_empty() {
@@ -359,7 +360,7 @@ test "so they are after any cuts" (seed: Int, cuts: [Cut; 16], is_large: Bool) {
 test "nothing is cut short on the smallest screen" {
   var app = App.new(each(0..20), each(3, 7))
   expect not type_keys(edit app, "").contains("…")
-  for cut in copy app.game.puzzle.hidden_cuts { app.game.lay(cut) }
+  lay_hidden_cuts(edit app.game)
   expect not type_keys(edit app, "").contains("…")
 }
 

@@ -9,12 +9,43 @@ import settings
 import tasks
 import extra/tui
 
-// Plays the program's output on `screen`, which is a terminal emulator, until that shows `text`.
-fn wait_for(terminal: net.Conn, edit screen: tui.Pane, text: Str) {
-  while screen.is_updating() or not screen.frame(0).text().contains(text) {
-    output = tasks.limit_waits(10s, () => terminal.next()) catch _ { none }
-    _ = screen.push(output else panic("it didn't show {text}, but {screen.frame(0).text()}"))
+const columns = 80
+const rows = 24
+
+// A running copy of the game. Its output is played on `screen`, which is a terminal emulator.
+type Game { child: exec.Child, terminal: net.ConnId, screen: tui.Pane }
+
+fn Game.start() -> Game {
+  program = settings.text("PROGRAM") else panic("PROGRAM isn't set")
+  options = exec.Start {
+    input: :terminal,
+    output: :terminal,
+    error: :terminal,
+    rows,
+    columns,
+    input_permit: exec.any_input(),
   }
+
+  :started(child) = exec.start("{program} --save save", options) else panic("it didn't start")
+  terminal = Exec.stream(child, :input) else panic("it has no terminal")
+  Game { child, terminal, screen: tui.Pane.new(columns, rows, 0) }
+}
+
+fn Game.text(self) -> Text { @screen.frame(0).text() }
+
+fn Game.press(self, keys: Str) { @terminal.add(keys.bytes) }
+
+fn Game.wait_for(edit self, text: Str) {
+  while @screen.is_updating() or not @text().contains(text) {
+    output = tasks.limit_waits(10s, () => @terminal.next()) catch _ { none }
+    _ = @screen.push(output else panic("it didn't show {text}, but {@text()}"))
+  }
+}
+
+fn Game.check_exit(self, code: Int) {
+  // Read to the end, since it can't end while the terminal's buffer is full.
+  while tasks.limit_waits(10s, () => @terminal.next()) is not none {}
+  if exec.wait_for_end(@child) != :exited(code) { panic("it didn't exit with {code}") }
 }
 
 // Returns the cut that the hint on the screen names, such as "B-J". The game ignores the dash.
@@ -30,81 +61,52 @@ fn large_save() -> Text {
   "\{\"seeds\":[{seeds.join(",")}]}"
 }
 
-fn start() -> exec.Child {
-  program = settings.text("PROGRAM") else panic("PROGRAM isn't set")
-  options = exec.Start {
-    input: :terminal,
-    output: :terminal,
-    error: :terminal,
-    rows: 24,
-    columns: 80,
-    input_permit: exec.any_input(),
-  }
-
-  :started(child) = exec.start("{program} --save save", options) else panic("it didn't start")
-  child
-}
-
-fn check_exit(child: exec.Child, terminal: net.Conn, code: Int) {
-  // Read to the end, since it can't end while the terminal's buffer is full.
-  while tasks.limit_waits(10s, () => terminal.next()) is not none {}
-  if exec.wait_for_end(child) != :exited(code) { panic("it didn't exit with {code}") }
-}
-
 fn check_in_use() {
-  child = start()
-  terminal = Exec.stream(child, :input) else panic("it has no terminal")
-  var screen = tui.Pane.new(80, 24, 0)
-  wait_for(terminal, edit screen, "is in use")
-  check_exit(child, terminal, 1)
+  var game = Game.start()
+  game.wait_for("is in use")
+  game.check_exit(1)
 }
 
 fn carry_on() {
-  child = start()
-  terminal = Exec.stream(child, :input) else panic("it has no terminal")
-  var screen = tui.Pane.new(80, 24, 0)
-  wait_for(terminal, edit screen, "level 8")
-  terminal.add("[".bytes)
-  wait_for(terminal, edit screen, "Everyone is served, with 4 hints! 1 star.")
-  terminal.add("r".bytes)
-  wait_for(terminal, edit screen, "Started over.")
-  terminal.add("q".bytes)
-  check_exit(child, terminal, 0)
+  var game = Game.start()
+  game.wait_for("level 8")
+  game.press("[")
+  game.wait_for("Everyone is served, with 4 hints! 1 star.")
+  game.press("r")
+  game.wait_for("Started over.")
+  game.press("q")
+  game.check_exit(0)
 }
 
 // Meddles with the save while a game has it open, and quits, which has to print `farewell`.
 fn quit_after(farewell: Str, meddle: fn() fails io.Error) {
-  child = start()
-  terminal = Exec.stream(child, :input) else panic("it has no terminal")
-  var screen = tui.Pane.new(80, 24, 0)
-  wait_for(terminal, edit screen, "guests served")
+  var game = Game.start()
+  game.wait_for("guests served")
   meddle()
-  terminal.add("q".bytes)
-  wait_for(terminal, edit screen, farewell)
-  check_exit(child, terminal, 0)
+  game.press("q")
+  game.wait_for(farewell)
+  game.check_exit(0)
 }
 
 fn main() {
   io.save("save", large_save())
-  child = start()
-  terminal = Exec.stream(child, :input) else panic("it has no terminal")
-  var screen = tui.Pane.new(80, 24, 0)
-  wait_for(terminal, edit screen, " of 2 guests served")
-  terminal.add("]]]]]]".bytes)
-  wait_for(terminal, edit screen, "level 7")
+  var game = Game.start()
+  game.wait_for(" of 2 guests served")
+  game.press("]]]]]]")
+  game.wait_for("level 7")
   for laid in 1..=4 {
-    terminal.add("?".bytes)
-    wait_for(terminal, edit screen, "the chef cuts ")
-    terminal.add(hinted_cut(screen.frame(0).text()).bytes)
-    if laid < 4 { wait_for(terminal, edit screen, "Type the letters") }
+    game.press("?")
+    game.wait_for("the chef cuts ")
+    game.press(hinted_cut(game.text()))
+    if laid < 4 { game.wait_for("Type the letters") }
   }
 
-  wait_for(terminal, edit screen, "Everyone is served, with 4 hints!")
-  terminal.add("\r".bytes)
-  wait_for(terminal, edit screen, "level 8")
+  game.wait_for("Everyone is served, with 4 hints!")
+  game.press("\r")
+  game.wait_for("level 8")
 
   check_in_use()
-  _ = exec.stop(child, :kill, 5s)
+  _ = exec.stop(game.child, :kill, 5s)
   carry_on()
   if io.read_text("save").count(`"stars"`) != 100_001 { panic("some stars were lost") }
   if io.read_text("save").count(`"cuts":[]`) != 1 { panic("R didn't clear just one pancake") }
