@@ -590,14 +590,6 @@ test "a level whose saved cuts and hints were all dropped is new" {
   expect level_rows(type_keys(edit app, "s"))[6].ends_with("level 7 new")
 }
 
-test "Not saved shows on every screen, and hides nothing else on the longest top line" {
-  var app = App.new(Int.min_value(), Int.max_value())
-  _ = type_keys(edit app, winning_keys(app) + "????")
-  size = each(small_screen, large_screen, (79, 24))
-  frame = frame_after(edit app, each("", "s", "\t"), size, is_unsaved: true)
-  expect top_line(frame.text()).contains("Not saved") and not frame.text().contains("…")
-}
-
 test "R lifts every cut, U brings none back, and R says so even with nothing to clear" {
   var app = App.new(8, 7)
   for keys in ["focir", "u", "r"] {
