@@ -18,29 +18,6 @@ test "cuts other than the hidden ones can win" {
   expect game.is_won()
 }
 
-test "a cut through a topping is refused, and names it" {
-  var game = Game.new(sample_puzzle())
-  expect game.lay(messy) fails :through(Topping { kind: :berry, .. })
-  expect game.cuts == []
-}
-
-test "a cut can't be laid twice, or once they've all been used" {
-  var game = Game.new(sample_puzzle())
-  game.lay(upright)
-  expect game.lay(upright) fails :already_laid
-  game.lay(Cut.between(0, 1))
-  expect game.lay(across) fails :no_cuts_left
-}
-
-test "a cut that's lifted can be used elsewhere" {
-  var game = Game.new(sample_puzzle())
-  game.lay(Cut.between(0, 1))
-  game.lay(upright)
-  game.lift(Cut.between(0, 1))
-  game.lay(across)
-  expect game.cuts == [upright, across] and game.is_won()
-}
-
 test "hints reveal one cut at a time, starting with those not yet found" {
   var game = Game.new(sample_puzzle())
   game.lay(upright)

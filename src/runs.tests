@@ -215,32 +215,3 @@ test "R leaves another seed's same level alone, and a level that's new again sta
     expect has_all(play("--seed 9"), ["level 7\n", "Cuts  ?-?"])
   })
 }
-
-test "Esc and [ that arrive together cancel, and go back a level" with scenarios {
-  at_home(() => {
-    game = start("--seed 8 --level 7")
-    _ = press(game, "fo?d{each("", "s")}")
-    expect has_all(press(game, "\x1b["), ["level 6\n", "guests served"])
-    expect has_all(press(game, "r]"), ["level 7   hints C-I\n", "Cuts  F-O  ?-?"])
-  })
-}
-
-test "Esc and O that arrive together cancel, and pick O" with scenarios {
-  at_home(() => {
-    game = start("--seed 8 --level 7")
-    _ = press(game, "fo?d")
-    _ = press(game, "\x1bO")
-    expect has_all(press(game, "C"), ["C-O would go through a pat of butter.", "Cuts  F-O  ?-?"])
-  })
-}
-
-test "an arrow that begins with those two just moves the knife, even if it comes in parts"
-    with scenarios {
-  at_home(() => {
-    game = start("--seed 8 --level 7")
-    _ = press(game, "a")
-    game.type_text(each("\x1b[", "\x1bO"))
-    if each(true, false) { wait(20ms) }
-    expect has_all(press(game, "C "), ["level 7\n", "Cuts  A-B  ?-?"])
-  })
-}

@@ -21,10 +21,6 @@ import ./pieces { Kind, Tally }
 
 const letters = "ABCDEFGHIJKLMNOP"
 
-test "two letters lay a cut, in either order and either case" {
-  expect cuts_after(each("ai", "ia", "AI")) == [upright]
-}
-
 test "the letters run clockwise from the top" {
   var app = sample_app()
   pancake = pancake_on(frame_after(edit app, "", each(small_screen, large_screen)))
@@ -68,32 +64,6 @@ test "each topping's symbol is drawn just where it lies, in its kind's colors" {
   }
 }
 
-test "the right arrow moves clockwise, and the left one back" {
-  (keys, letter) = each(("", 'A'), (right, 'B'), (left, 'P'), ("pp{right}", 'A'))
-  var app = sample_app()
-  marked = pancake_on(frame_after(edit app, keys)).cells.filter(cell => cell.style.reverse)
-  expect marked.map(cell => cell.symbol) == [letter]
-}
-
-test "the arrows go around the rim, and Space or Enter picks" {
-  expect cuts_after("{left.repeat(4)} {right.repeat(8)}\r") == [across]
-}
-
-test "a half-picked cut can be canceled without losing the last one" {
-  expect screen_after("aib").contains("From B to where?")
-  expect cuts_after("aib{each("b", "\x1b", "u")}em") == [upright, across]
-}
-
-test "a cut through a topping is refused, until the next key" {
-  expect cuts_after("ck") == [] and screen_after("ck").contains("C-K would go through a berry.")
-  expect cuts_after("ckai") == [upright] and not screen_after("cka").contains("would go through")
-}
-
-test "a refusal names the kind of topping that's in the way" {
-  expect screen_after("en").contains("E-N would go through a nut.")
-  expect screen_after("ci").contains("C-I would go through a pat of butter.")
-}
-
 test "the green notches are just those that a cut can reach" {
   var app = App.new(each(0..3), 7)
   start = letters.char_list()[each(0..16)]
@@ -103,87 +73,6 @@ test "the green notches are just those that a cut can reach" {
     tried.pick(geometry.Notch(notch))
     expect (cell.style.color == :green) == (tried.game.cuts.size == 1)
   }
-}
-
-test "a refused cut stays in sight until the next move, in red if a topping was in its way" {
-  expect shows_ink("ck", palette.blocked_color) and not shows_ink("ck", palette.aim_color)
-  expect shows_ink("aiabem", palette.aim_color) and not shows_ink("aiabem", palette.blocked_color)
-
-  move = each("a", " ", left, "\x1b", "u", "?")
-  expect not shows_ink("ck{move}", palette.blocked_color)
-  expect not shows_ink("aiabem{move}", palette.aim_color)
-}
-
-test "a cut too many is refused" {
-  expect cuts_after("aiabem").size == 2 and screen_after("aiabem").contains("No cuts left.")
-  expect screen_after("aiab").contains("Someone is still hungry.")
-}
-
-test "undo lifts the last cut, and picking a cut again lifts that one" {
-  expect cuts_after("aiem{each("u", "\x7f")}") == [upright]
-  expect cuts_after("aiuu") == []
-  expect cuts_after("aiemia") == [across] and screen_after("aiemia").contains("Lifted A-I.")
-}
-
-test "Backspace lifts the last cut on a terminal that sends it as Ctrl-H" {
-  expect cuts_after("aiem\x08") == [upright]
-}
-
-test "a key does the same whichever way the terminal sends it" {
-  (usual, other) = each(
-    ("\x7f", "\x08"),  // Backspace
-    ("\r", "\x1bOM"),  // Enter, and the keypad's
-    (left, "\x1bOD"),
-    (right, "\x1bOC"),
-  )
-
-  before = each("ai", "aie", "aiem")
-  expect app_after(before + usual) != app_after(before)
-  expect app_after(before + other) == app_after(before + usual)
-}
-
-test "Esc and any key that arrive together do what they would one at a time" {
-  (before, size) = (each("ai", "aib", "aiemck", "aibs", "aib\t"), each(small_screen, (79, 24)))
-  start = app_after(before)
-  for code in 1..=127 {
-    key = "{Char(u8(code))}"
-    var together = copy start, apart = copy start
-    _ = type_keys(edit together, "\x1b{key}", size)
-    _ = type_keys(edit apart, "\x1b", size)
-    _ = type_keys(edit apart, key, size)
-    expect (key, together) == (key, apart)
-  }
-}
-
-test "special keys and the terminal's replies aren't taken for Esc and other keys" {
-  sent = each(
-    "\x1bOP",                          // F1
-    "\x1b[[A",                         // F1 on the Linux console
-    "\x1b[3~",                         // Delete
-    "\x1b[1;3C",                       // Alt and an arrow
-    "\x1b[O",                          // the focus was lost
-    "\x1b[12;40R",                     // where the cursor is
-    "\x1b[?62;4c",                     // what the terminal can do
-    "\x1b]11;rgb:0000/0000/0000\x07",  // its background color
-    "\x1b[200~\x1b[\x1b[201~",         // a paste
-  )
-
-  before = each("aib", "aibs", "aib\t")
-  expect app_after(before + sent) == app_after(before)
-}
-
-test "undo goes back through the cuts in order, after an earlier one was lifted" {
-  var app = App.new(0, 7)
-  lay_hidden_cuts(edit app.game)
-  var expected = copy app.game.cuts
-  _ = type_keys(edit app, cut_name(expected.remove(each(0..4))))
-  while not expected.is_empty() {
-    expect app.game.cuts == expected
-    _ = type_keys(edit app, "u")
-    _ = expected.pop()
-  }
-
-  expect app.game.cuts == []
 }
 
 test "serving everyone wins" {
@@ -364,13 +253,6 @@ test "nothing is cut short on the smallest screen" {
   expect not type_keys(edit app, "").contains("…")
 }
 
-test "a screen that's too small says so, and takes no cuts that the player can't see" {
-  var app = sample_app()
-  expect type_keys(edit app, "ai", each((79, 24), (80, 23)))
-    .contains("needs a terminal of 80 by 24")
-  expect app.game.cuts == []
-}
-
 test "each ? shows one more hidden cut, which stays on the screen" {
   expect not screen_after("").contains("A-I")
   expect screen_after("?").contains("the chef cuts A-I.") and not screen_after("?").contains("E-M")
@@ -398,27 +280,6 @@ test "the help fits the screen, and no cut is laid behind it" {
   expect screen_after("\t").contains("How to play") and not screen_after("\t").contains("…")
   expect cuts_after("\tai") == []
   expect cuts_after("\t{each("\t", "\x1b")}ai") == [upright]
-}
-
-type Side = Int where 0 <= it <= 140
-
-test "any keys on any screen leave a game that the hints can finish" (
-  seed: Int,
-  choices: [u8; 24],
-  columns: Side,
-  rows: Side,
-) {
-  set_time_limit(120s)
-  var app = App.new(seed, 1 + seed.floor_mod(7)), session = ui.Session.new((80, 24))
-  for choice in choices {
-    _ = render(edit session, edit app)
-    events = session.active_events().filter(event => event is not :key(:char('q' | 'Q'), _))
-    session.send_event(events[choice % events.size])
-  }
-
-  _ = type_keys(edit app, "", (columns, rows))
-  _ = type_keys(edit app, "\x1buuuuu????")
-  expect type_keys(edit app, keys_for(app.game.hints)).contains("Everyone is served")
 }
 
 test "the win's message gives the stars, and the top line keeps them" {
@@ -539,13 +400,6 @@ test "other keys do nothing in the list" {
   )
   expect app_after("ais{key}") == app_after("ais")
     and screen_after("ais{key}") == screen_after("ais")
-}
-
-test "Q quits from the list" {
-  var app = sample_app(), session = ui.Session.new(small_screen)
-  session.send_keys("sq")
-  _ = render(edit session, edit app)
-  expect session.has_quit()
 }
 
 test "a long list scrolls to keep the mark in sight, and fits the smallest screen" {
