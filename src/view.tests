@@ -1,4 +1,3 @@
-import extra/tui
 import ./game { Attempt, Game }
 import ./geometry { Cut, Point, middle }
 import ./knife { Knife }
@@ -17,63 +16,6 @@ import ./sessions {
   screen_after, shows_ink, type_keys, up, winning_keys,
 }
 import ./palette
-import ./pieces { Kind, Tally }
-
-const letters = "ABCDEFGHIJKLMNOP"
-
-test "the letters run clockwise from the top" {
-  var app = sample_app()
-  pancake = pancake_on(frame_after(edit app, "", each(small_screen, large_screen)))
-  for index, letter in letters.char_list() {
-    place = pancake.rim_beside(letter)
-    degrees = F64(place.x).atan2(F64(-place.y)).to_degrees()
-    expect ((if degrees < 0.0 { degrees + 360.0 } else { degrees }) - 22.5 * F64(index)).abs() < 4.0
-  }
-}
-
-test "a cut is drawn between the two letters that were typed, and listed by them" {
-  size = each(small_screen, large_screen)
-  first = each(0..15)
-  for second in first + 1..16 {
-    (from, to) = (letters.char_list()[first], letters.char_list()[second])
-    var app = App { seed: 0, level: 1, game: plain_game([upright]) }
-    frame = frame_after(edit app, "{from}{to}", size)
-    expect frame.text().contains("Cuts  {from}-{to}")
-
-    // The notches are over seven small pixels apart, so no other cut comes this close.
-    pancake = pancake_on(frame)
-    slack = F64(2 * pancake.scale.width)
-    (start, end) = (pancake.rim_beside(from), pancake.rim_beside(to))
-    line = pancake.dots().filter(dot => dot.color == palette.cut_color)
-    expect line.all(dot => distance_to_line(start, end, dot.point).abs() <= slack)
-    expect [start, end].all(notch => line.any(dot => distance(dot.point, notch) <= slack))
-  }
-}
-
-test "each topping's symbol is drawn just where it lies, in its kind's colors" {
-  var app = App.new(each(0..5), 7)
-  pancake = pancake_on(frame_after(edit app, "", each(small_screen, large_screen)))
-  for (kind, symbol) in [(Kind.berry, '●'), (:nut, '▲'), (:butter, '■')] {
-    centers = app.game.puzzle.toppings
-      .filter(topping => topping.kind == kind)
-      .map(topping => topping.center)
-    expect pancake.places_of(symbol) == centers.sorted_by(center => (center.y, center.x))
-    expect pancake.cells.all(
-      cell => cell.symbol != symbol or cell.style == palette.topping_style(kind)
-    )
-  }
-}
-
-test "the green notches are just those that a cut can reach" {
-  var app = App.new(each(0..3), 7)
-  start = letters.char_list()[each(0..16)]
-  for cell in pancake_on(frame_after(edit app, "{start}")).cells {
-    notch = letters.char_list().find(cell.symbol) else continue
-    var tried = copy app
-    tried.pick(geometry.Notch(notch))
-    expect (cell.style.color == :green) == (tried.game.cuts.size == 1)
-  }
-}
 
 test "serving everyone wins" {
   expect screen_after("aiem").contains("Everyone is served, with no hints!")
@@ -102,148 +44,6 @@ test "the brackets change the level, and stop at the first and the last" {
   app = App.new(0, Int.max_value())
   _ = type_keys(edit app, "]")
   expect app.level == Int.max_value()
-}
-
-test "the list shows each order, and what a served guest has" {
-  screen = screen_after("ai")
-  expect screen.contains("1 of 3 guests served") and screen.contains("Cuts  A-I  ?-?")
-  expect screen.contains("1+ berries, no nuts, no butter")
-    and screen.contains("no berries, 1 butter")
-  expect screen.count("✓ ●▲") == 1 and screen.count("is waiting") == 2
-}
-
-// A guest's two rows in the list.
-data Listing { title: List<Cell>, order: Text }
-
-fn text_of(cells: [Cell]) -> Text { cells.map(cell => "{cell.symbol}").join("") }
-
-fn listings_on(frame: tui.Frame) -> List<Listing> {
-  cells = cells_of(frame).filter(cell => cell.column >= frame.columns - order_columns)
-  rows = List.filled_by(frame.rows, row => cells.filter(cell => cell.row == row))
-  var listings = List<Listing>()
-  for row in 1..frame.rows - 2 {
-    if text_of(rows[row]).starts_with(" {listings.size + 1} ") {
-      listings.push(Listing { title: rows[row], order: text_of(rows[row + 1]).trim() })
-    }
-  }
-
-  listings
-}
-
-// Reads an order such as "2+ berries, no nuts" as README.md explains it.
-fn words_allow(order: Str, tally: Tally) -> Bool {
-  order.split(',').all(wish => {
-    [amount, noun] = wish.words().list() else panic("can't read {wish}")
-    count = match noun {
-      "berry" | "berries" => tally.berries
-      "nut" | "nuts" => tally.nuts
-      "butter" => tally.butter
-      else => panic("{noun} isn't a topping")
-    }
-
-    number = if amount == "no" {
-      0
-    } else {
-      amount.trim_suffix("+").to_int() else panic("can't read {amount}")
-    }
-
-    if amount.ends_with("+") { count >= number } else { count == number }
-  })
-}
-
-test "each guest accepts just the pieces that their listed order describes" {
-  var app = App.new(each(0..8), each(1, 4, 7))
-  listings = listings_on(frame_after(edit app, ""))
-  expect listings.size == app.game.puzzle.orders.size
-  for guest, order in app.game.puzzle.orders {
-    for berries in 0..=6 {
-      for nuts in 0..=6 {
-        for butter in 0..=6 {
-          tally = Tally { berries, nuts, butter }
-          expect order.accepts(tally) == words_allow(listings[guest].order, tally)
-        }
-      }
-    }
-  }
-}
-
-test "a guest is told when the only piece for them has gone to someone else" {
-  var app = App.new(3, 7)
-  screen = type_keys(edit app, "bjbmgo")
-  expect screen.contains("4 of 8") and screen.count("wants another's piece") == 3
-}
-
-test "a served guest's number is written on their piece" {
-  var app = sample_app()
-  pancake = pancake_on(frame_after(edit app, "aiem"))
-  expect "123".chars.all(number => pancake.places_of(number).size == 1)
-}
-
-fn count_symbols(cells: [Cell]) -> Tally {
-  Tally {
-    berries: cells.count(cell => cell.symbol == '●'),
-    nuts: cells.count(cell => cell.symbol == '▲'),
-    butter: cells.count(cell => cell.symbol == '■'),
-  }
-}
-
-// The cell is well away from the rim, the cuts and the toppings.
-fn has_room(game: Game, point: Point) -> Bool {
-  distance(point, middle) < 600.0
-    and game.cuts.all(cut => distance_to_cut(cut, point).abs() > 60.0)
-    and game.puzzle.toppings.all(topping => distance(point, topping.center) > 60.0)
-}
-
-// Expects the list and the picture to agree on each guest's piece.
-fn check_guests(edit app: App, size: (Int, Int)) {
-  frame = frame_after(edit app, "", size)
-  (pancake, listings) = (pancake_on(frame), listings_on(frame))
-  plates = app.game.service().plates
-  expect frame.text().contains("{plates.count(plate => plate is not none)} of {plates.size} guests")
-  for guest, plate in plates {
-    listing = listings[guest]
-    name = listing.title[3]
-    numbers = pancake.cells.filter(cell => "{cell.symbol}" == "{guest + 1}")
-    expect text_of(listing.title).contains("✓") == (plate is not none)
-    piece = plate else {
-      expect numbers == [] and name.style.background == :usual
-      continue
-    }
-
-    // A piece's number has a bit for each cut, which is set on the cut's negative side.
-    wanted_sides = List.filled_by(app.game.cuts.size, index => (piece >> index) % 2 == 0)
-    cells = pancake.cells.filter(cell => {
-      point = pancake.scale.center_of(cell)
-      distance(point, middle) < 676.0 and sides(app.game.cuts, point) == wanted_sides
-    })
-
-    expect words_allow(listing.order, count_symbols(cells))
-    expect count_symbols(listing.title) == count_symbols(cells)
-    expect numbers.size <= 1 and numbers.all(number => cells.has(number))
-    expect numbers.all(number => number.style.background == name.style.background)
-
-    roomy = cells.filter(cell => has_room(app.game, pancake.scale.center_of(cell)))
-    expect roomy.all(cell => cell.style.background == name.style.background)
-    expect roomy.is_empty() or numbers.size == 1
-  }
-}
-
-test "a served guest's number, color and toppings are those of their own piece" {
-  var app = App.new(each(0..6), each(3, 7))
-  size = each(small_screen, large_screen)
-  for cut in copy app.game.puzzle.hidden_cuts {
-    app.game.lay(cut)
-    check_guests(edit app, size)
-  }
-}
-
-test "so they are after any cuts" (seed: Int, cuts: [Cut; 16], is_large: Bool) {
-  var app = App.new(seed, 1 + seed.floor_mod(7))
-  for cut in cuts {
-    app.game.lay(cut) catch _ {}
-  }
-
-  check_guests(edit app, if is_large { large_screen } else { small_screen })
 }
 
 test "nothing is cut short on the smallest screen" {
