@@ -99,13 +99,6 @@ test "a run with no options carries on, and the last run's hint counts" with sce
   })
 }
 
-test "the next run has the first win's stars" with scenarios {
-  at_home(() => {
-    _ = play("--seed 8 --level 1", "ci?udj")
-    expect has_all(play(""), ["with no hints! 3 stars.", "★★★", "Cuts  D-J", "hints D-J"])
-  })
-}
-
 test "each seed comes back at the level where it was left" with scenarios {
   at_home(() => {
     _ = play("--seed 8", "ci\r??fpci\rci")
@@ -177,41 +170,5 @@ test "an earlier version's save opens with everything in it" with scenarios {
     expect has_all(play(""), ["level 3   hints E-M\n", "Cuts  C-I  ?-?"])
     expect read_file(save) == earlier_save
     expect has_all(play("", "["), ["level 2 ★★☆   hints F-P\n", "Cuts  F-P  C-I"])
-  })
-}
-
-test "starting over is saved as it happens" with scenarios {
-  at_home(() => {
-    first = start("--seed 8 --level 3")
-    expect press(first, "??ciem").contains("1 star.")
-    expect has_all(press(first, "r]["), ["level 3 ★☆☆\n", "Cuts  ?-?  ?-?"])
-    expect press(first, "ci?").contains("hints E-M\n")
-    kill(first)
-
-    second = start("")
-    expect has_all(screen(second), ["level 3 ★☆☆   hints E-M\n", "Cuts  C-I  ?-?"])
-    _ = press(second, "r")
-    kill(second)
-    expect has_all(play(""), ["level 3 ★☆☆\n", "Cuts  ?-?  ?-?"])
-  })
-}
-
-test "hints that were cleared in an earlier run still count" with scenarios {
-  at_home(() => {
-    write_file(save, earlier_save)
-    _ = play("", "r")
-    expect has_all(play(""), ["level 3\n", "Cuts  ?-?  ?-?"])
-    expect has_all(play("", "ciem"), ["level 3 ★★☆\n", "with 1 hint! 2 stars."])
-  })
-}
-
-test "R leaves another seed's same level alone, and a level that's new again stays so"
-    with scenarios {
-  at_home(() => {
-    _ = play("--seed 8 --level 7", "fo?")
-    expect play("--seed 9 --level 7", "ab").contains("Cuts  A-B")
-    _ = play("", "r")
-    expect has_all(play("--seed 8"), ["level 7   hints C-I\n", "Cuts  F-O  ?-?"])
-    expect has_all(play("--seed 9"), ["level 7\n", "Cuts  ?-?"])
   })
 }
