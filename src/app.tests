@@ -2,8 +2,9 @@ import ./progress { Progress }
 
 type Move = hint | undo | hidden_cut(u8) | cut(Cut) | next | previous | restart | start_over
 
-// What the player has seen of a level, by the ticket's rules.
-data Seen {
+// A model of one level. It keeps its cuts and its visible hints until the player changes them, and
+// its first win sets the stars by every hint that was ever revealed.
+data LevelModel {
   cuts: List<Cut> = [],
   hints: List<Cut> = [],
   ever_hinted: Set<Cut> = Set(),
@@ -27,7 +28,7 @@ test "through any moves and restarts, each pancake keeps its cuts, hints and fir
   seed: Int,
   moves: [Move; 40],
 ) {
-  var app = App.new(seed, 2), levels = Map<Int, Seen>()
+  var app = App.new(seed, 2), levels = Map<Int, LevelModel>()
   for move in moves {
     hidden = copy app.game.puzzle.hidden_cuts
     match move {
@@ -41,20 +42,20 @@ test "through any moves and restarts, each pancake keeps its cuts, hints and fir
       :start_over => app.start_over()
     }
 
-    edit seen = levels.get_or_insert(app.level, Seen {})
+    edit model = levels.get_or_insert(app.level, LevelModel {})
     if app.notice is :hinted(hint) {
-      seen.hints.push_unique(hint)
-      seen.ever_hinted.add(hint)
+      model.hints.push_unique(hint)
+      model.ever_hinted.add(hint)
     }
 
-    if move is :start_over { seen = Seen { ..seen, cuts: [], hints: [] } }
-    if move is :undo | :hidden_cut(_) | :cut(_) { seen.cuts = app.game.cuts }
-    if seen.stars is none and app.game.is_won() {
-      count = seen.ever_hinted.size
-      seen.stars = if count == 0 { 3 } else if count == hidden.size { 1 } else { 2 }
+    if move is :start_over { model = LevelModel { ..model, cuts: [], hints: [] } }
+    if move is :undo | :hidden_cut(_) | :cut(_) { model.cuts = app.game.cuts }
+    if model.stars is none and app.game.is_won() {
+      count = model.ever_hinted.size
+      model.stars = if count == 0 { 3 } else if count == hidden.size { 1 } else { 2 }
     }
 
-    expect app.game.cuts == seen.cuts and app.game.hints == seen.hints
-    expect app.game.award.map(award => Int(award.stars)) == seen.stars
+    expect app.game.cuts == model.cuts and app.game.hints == model.hints
+    expect app.game.award.map(award => Int(award.stars)) == model.stars
   }
 }

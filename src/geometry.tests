@@ -15,7 +15,7 @@ test "a cut that grazes a topping touches it, and one a step further doesn't" {
   expect not upright.touches(Point { x: side * 41, y: 100 })
 }
 
-test "grazing is exact on a slanted cut too" {
+test "grazing a topping is exact on a slanted cut" {
   // This cut runs along (-5, 12), so the point (12, 5) is 13 away from it, and (40, 8) is 40 away.
   slanted = Cut { from: 1, to: 9 }
   expect slanted.touches(Point { x: 40, y: 8 })

@@ -23,7 +23,7 @@ test "any seed and level make a pancake that its hidden cuts solve" (seed: Int, 
   check_pancake(seed, level)
 }
 
-test "so do the first hundred seeds of each recipe" {
+test "the first hundred seeds of each recipe make pancakes that their hidden cuts solve" {
   level = each(1..=7)
   for seed in 0..100 { check_pancake(seed, level) }
 }

@@ -40,7 +40,7 @@ test "S lists the first seven levels, the current one, and the others that were 
   ]
 }
 
-test "the list counts the current level's stars, even once its cuts are lifted" {
+test "the list of levels counts the current level's stars, even once its cuts are lifted" {
   screen = screen_after("??aiemuus")
   expect top_line(screen).contains(" 1 star in all") and level_rows(screen)[1] == "> level 2 ★☆☆"
 }
@@ -58,7 +58,7 @@ test "Esc or S closes the list, and leaves the pancake as it was" {
   expect app_after("{before}s{down}{each("\x1b", "s", "S")}") == app_after(before)
 }
 
-test "other keys do nothing in the list" {
+test "the pancake's keys and the paging keys do nothing in the list of levels" {
   (home, end, page_up, page_down) = ("\x1b[H", "\x1b[F", "\x1b[5~", "\x1b[6~")
   key = each(
     "ho",

@@ -41,7 +41,7 @@ test "the terminal is put back after SIGTERM" {
   expect Terminal.mode is :normal and Signals.exit_signal == :term
 }
 
-test "it says so if there's no terminal" {
+test "the game says so if there's no terminal" {
   Terminal.attached = false
   expect main() == 1 and Log.lines.any(line => line.contains("can't use the terminal"))
 }
@@ -90,7 +90,7 @@ test "every terminal that has 256 colors shows the same screen" {
   expect solved_screen([("TERM", "screen"), ("TMUX", "socket,1,0")]).runs() == expected.runs()
 }
 
-test "so does each variant of those terminals" {
+test "each variant of a 256color or konsole terminal shows the same screen" {
   run_as_written()
   expected = solved_screen([("TERM", "xterm-256color")])
   family = each("screen-256color", "rxvt-unicode-256color", "st256color", "256color", "konsole")

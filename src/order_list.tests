@@ -95,7 +95,7 @@ fn check_guests(edit app: App, size: (Int, Int)) {
   }
 }
 
-test "the list shows each order, and what a served guest has" {
+test "the list of orders shows each order, and what a served guest has" {
   screen = screen_after("ai")
   expect screen.contains("1 of 3 guests served") and screen.contains("Cuts  A-I  ?-?")
   expect screen.contains("1+ berries, no nuts, no butter")

@@ -39,7 +39,7 @@ test "a save that's cut short anywhere is damaged" {
   for size in 0..sample_save.size { expect Progress.decode(sample_save.bytes[..size]) is none }
 }
 
-test "so is anything else that the game wouldn't write" {
+test "a save that holds something the game wouldn't write is damaged" {
   expect Progress.decode(each("hello", "\n", "\{}", "[]", "null", "{sample_save}x")) is none
 
   (good, bad) = each(

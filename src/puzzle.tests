@@ -6,11 +6,11 @@ fn is_accepted(hidden_cuts: [Cut]) -> Bool {
 
 test "cuts that serve everyone make a puzzle" { expect is_accepted([upright, across]) }
 
-test "cuts that leave a guest hungry don't" {
+test "cuts that leave a guest hungry don't make a puzzle" {
   expect not is_accepted([upright]) and not is_accepted([])
 }
 
-test "nor do cuts that the player couldn't lay" {
+test "cuts that the player couldn't lay don't make a puzzle" {
   expect not is_accepted([upright, across, messy])
   expect not is_accepted([upright, across, upright])
 

@@ -78,7 +78,7 @@ test "once the lock is deleted, the first copy doesn't erase a second one's win"
   })
 }
 
-test "a copy that's alone goes on saving without its lock" with scenarios {
+test "a copy of the game that's alone goes on saving without its lock" with scenarios {
   at_home(() => {
     game = start("--save s --seed 9")
     remove_file("s.lock")

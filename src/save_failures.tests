@@ -129,7 +129,7 @@ test "however saving failed and the game ends, a win is lost only if it still ca
   })
 }
 
-test "trying again leaves alone a save that has changed since the failure" with scenarios {
+test "trying a failed write again leaves alone a save that has changed since" with scenarios {
   at_home(() => {
     game = start("--seed 8")
     set_free_bytes(0)

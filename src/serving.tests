@@ -16,7 +16,7 @@ test "the last guest goes without, even if an earlier one has to move" {
   expect serve([berry_no_nuts, berry_no_nuts, any_berry], tallies) == [0, none, 1]
 }
 
-test "there may be no guests, or no pieces" {
+test "serving works with no guests, or no pieces" {
   expect serve([], [Tally { berries: 1 }]) == []
   expect serve([any_berry], []) == [none]
 }
@@ -42,7 +42,7 @@ fn most_served(orders: [Order], tallies: [Tally]) -> Int {
 // Counts are small, so that guests often want the same pieces.
 type Few = Int where 0 <= it <= 2
 
-test "it serves as many as trying every way does, earliest first" (
+test "as many guests are served as by trying every way, earliest first" (
   wants: [(Few, Few); 6],
   has: [(Few, Few); 6],
 ) {
