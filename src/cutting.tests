@@ -97,3 +97,11 @@ test "undo goes back through the cuts in order, after an earlier one was lifted"
 
   expect app.game.cuts == []
 }
+
+test "with no cuts left, a cut through a topping is still refused for the topping" {
+  var app = App.new(8, 7)
+  expect type_keys(edit app, "cifodoai").contains("Cuts  C-I  F-O  D-O  A-I")
+  expect type_keys(edit app, "ae").contains("A-E would go through a pat of butter.")
+  expect type_keys(edit app, "ab")
+    .contains("No cuts left. Press U, or pick a cut's two notches to lift it.")
+}

@@ -6,8 +6,8 @@ import ./geometry { Cut }
 import ./kitchen
 import ./puzzle
 import ./samples { across, sample_orders, sample_puzzle, sample_toppings, upright }
-import ./screens { large_screen, small_screen }
-import ./sessions { cuts_after, frame_after, right, screen_after }
+import ./screens { large_screen, small_screen, top_line }
+import ./sessions { type_keys, cuts_after, frame_after, right, screen_after }
 
 // The sample's toppings and orders, with two more hidden cuts that serve nobody.
 fn app_hiding(extra_cuts: [Cut]) -> App {
@@ -49,4 +49,10 @@ test "nothing on the screen depends on a cut that's still hidden" {
   keys = each("", "?", "??") + each("", "a", "i", "ac", "ik", "a{right}{right}", "aiem")
   size = each(small_screen, large_screen)
   expect frame_after(edit one, keys, size).runs() == frame_after(edit other, keys, size).runs()
+}
+
+test "asking for a hint drops a cut that's half picked" {
+  var app = App.new(8, 7)
+  expect top_line(type_keys(edit app, "d?")).ends_with("hints C-I")
+  expect type_keys(edit app, "o").contains("From O to where?") and app.game.cuts == []
 }

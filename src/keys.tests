@@ -2,7 +2,7 @@
 import extra/term_ui as ui
 import server/scenarios { wait }
 import ./app { App }
-import ./runs { at_home, has_all, press, start }
+import ./runs { at_home, end, has_all, press, quit, start }
 import ./samples { upright }
 import ./screens { small_screen }
 import ./sessions { app_after, cuts_after, keys_for, left, render, right, sample_app, type_keys }
@@ -116,4 +116,23 @@ test "any keys on any screen leave a game that the hints can finish" (
   _ = type_keys(edit app, "", (columns, rows))
   _ = type_keys(edit app, "\x1buuuuu????")
   expect type_keys(edit app, keys_for(app.game.hints)).contains("Everyone is served")
+}
+
+test "in the help or on a small terminal, Q and Ctrl-C quit, and only Q says how to come back"
+    with scenarios {
+  at_home(() => {
+    game = start("--seed 8 --level 7")
+    if each(true, false) {
+      expect press(game, "\t").contains("How to play")
+    } else {
+      game.resize(79, 24)
+      expect press(game, "").contains("needs a terminal of 80 by 24")
+    }
+
+    if each(true, false) {
+      expect quit(game).contains("To come back to this pancake, add --seed 8 --level 7")
+    } else {
+      expect not end(game, :ctrl_c).contains("To come back")
+    }
+  })
 }

@@ -97,3 +97,12 @@ test "a long list scrolls to keep the mark in sight, and fits the smallest scree
     _ = type_keys(edit app, up)
   }
 }
+
+test "Enter in the list drops a half-picked cut even on the current level, and S keeps it" {
+  var entered = App.new(8, 7), closed = App.new(8, 7)
+  expect type_keys(edit entered, "fods\r")
+    .contains("Type the letters of two notches to cut between them.")
+  screen = type_keys(edit entered, "o")
+  expect screen.contains("From O to where?") and screen.contains("Cuts  F-O  ?-?  ?-?  ?-?")
+  expect type_keys(edit closed, "fodsso").contains("Cuts  F-O  D-O  ?-?  ?-?")
+}

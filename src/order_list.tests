@@ -12,9 +12,14 @@ data Listing { title: List<Cell>, order: Text }
 
 fn text_of(cells: [Cell]) -> Text { cells.map(cell => "{cell.symbol}").join("") }
 
-fn listings_on(frame: tui.Frame) -> List<Listing> {
+// Returns the part of each row that's in the list's columns.
+fn order_rows(frame: tui.Frame) -> List<List<Cell>> {
   cells = cells_of(frame).filter(cell => cell.column >= frame.columns - order_columns)
-  rows = List.filled_by(frame.rows, row => cells.filter(cell => cell.row == row))
+  List.filled_by(frame.rows, row => cells.filter(cell => cell.row == row))
+}
+
+fn listings_on(frame: tui.Frame) -> List<Listing> {
+  rows = order_rows(frame)
   var listings = List<Listing>()
   for row in 1..frame.rows - 2 {
     if text_of(rows[row]).starts_with(" {listings.size + 1} ") {
@@ -151,4 +156,23 @@ test "a served guest's number, color and toppings are their own piece's after an
   }
 
   check_guests(edit app, if is_large { large_screen } else { small_screen })
+}
+
+test "the guests are listed by name with their orders, above a legend of the toppings" {
+  var app = App.new(8, 3)
+  frame = frame_after(edit app, "")
+  rows = order_rows(frame).map(row => text_of(row).words().list().join(" "))
+  expect rows[1..frame.rows - 2].filter(row => row != "") == [
+    "0 of 4 guests served",
+    "Cuts ?-? ?-?",
+    "1 Pia is waiting",
+    "1 berry, no butter",
+    "2 Theo is waiting",
+    "1 berry, no nuts, no butter",
+    "3 Wren is waiting",
+    "1 berry, 2+ nuts, 2 butter",
+    "4 Bram is waiting",
+    "1 berry, 1 butter",
+    "● berry ▲ nut ■ butter",
+  ]
 }

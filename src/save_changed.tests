@@ -151,3 +151,18 @@ test "of two copies that change one save at once, just one saves, and the other 
     expect play("").contains(if is_first_saved { "level 1   hints D-J" } else { "level 2" })
   })
 }
+
+test "saving carries on once a file that took the save's place is deleted" with scenarios {
+  at_home(() => {
+    game = start("--save s --seed 8")
+    write_file("s", "hello")
+    expect has_all(press(game, "?"), ["hints D-J", "Not saved"])
+    remove_file("s")
+    shown = press(game, "dj")
+    expect shown.contains(
+      "Everyone is served, with 1 hint! 1 star. Press Enter for the next pancake."
+    )
+    expect not shown.contains("Not saved") and not quit(game).contains("Not saved")
+    expect has_all(play("--save s"), ["Cuts  D-J", "hints D-J", "★☆☆"])
+  })
+}

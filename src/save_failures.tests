@@ -1,4 +1,5 @@
 // When a write fails, the game plays on, says "Not saved", and tries again.
+import io
 import server/scenarios { main_host, read_file, write_file }
 import ./app { App }
 import ./runs {
@@ -146,5 +147,20 @@ test "quitting with nothing to save writes nothing, even on a full disk" with sc
     if each(true, false) { set_free_bytes(0) }
     expect not end(start(""), each(Exit.all)).contains("Not saved")
     expect read_file(save) == earlier_save
+  })
+}
+
+test "quitting while the save's folder is away says Not saved, though the win was saved"
+    with scenarios {
+  at_home(() => {
+    main_host().run_function(() => io.make_folders("d") catch e { panic("{e}") })
+    game = start("--save d/s --seed 8")
+    shown = press(game, "ci")
+    expect shown.contains("★★★") and not shown.contains("Not saved")
+    rename("d", "away")
+    printed = quit(game)
+    expect printed.contains("Not saved") and not printed.contains("something else changed")
+    rename("away", "d")
+    expect has_all(play("--save d/s"), ["Cuts  C-I", "★★★"])
   })
 }

@@ -31,3 +31,11 @@ test "the help and the line of keys mention R, and fit to their ends" {
   expect screen_after("\t").contains("R             start over")
   for line in help_text.lines() { expect screen_after("\t").contains(line) }
 }
+
+test "the picture is large from 116 by 44, and the small one is centered on anything less" {
+  (size, title_row, keys_row) = each(((116, 44), 1, 44), ((115, 44), 11, 34), ((116, 43), 10, 33))
+  var app = App.new(8, 1)
+  lines = type_keys(edit app, "", size).lines()
+  expect lines.find_where(line => line.contains("Fair Cuts of Pancake")) == title_row - 1
+  expect lines.find_where(line => line.contains("Q quit")) == keys_row - 1
+}

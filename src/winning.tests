@@ -5,7 +5,8 @@ import ./geometry { Cut }
 import ./kitchen { Level }
 import ./puzzle
 import ./samples { across, sample_orders, sample_puzzle, sample_toppings, upright }
-import ./sessions { app_with, sample_app, screen_after, type_keys, winning_keys }
+import ./screens { top_line }
+import ./sessions { app_with, right, sample_app, screen_after, type_keys, winning_keys }
 
 test "guests are served as the cuts are laid" {
   var game = Game.new(sample_puzzle())
@@ -57,4 +58,12 @@ test "a win offers the next pancake just when Enter brings one" (seed: Int, draw
   _ = type_keys(edit app, "\r")
   expect screen.contains("Press Enter for the next pancake.") == (app.level != level)
   expect screen.contains("That was the last pancake.") == (app.level == level)
+}
+
+test "on a won pancake, Enter finishes a cut that's half picked, and stays on the level" {
+  var app = App.new(8, 1)
+  expect type_keys(edit app, "ci").contains("Everyone is served")
+  screen = type_keys(edit app, "c{right.repeat(6)}\r")
+  expect screen.contains("Lifted C-I.") and screen.contains("Cuts  ?-?")
+  expect top_line(screen).ends_with("level 1 ★★★")
 }
