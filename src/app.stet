@@ -8,6 +8,9 @@ import ./progress { SeedProgress }
 // What came of the last key, if that needs saying.
 pub type Notice = refused(Cut, Refusal) | lifted(Cut) | hinted(Cut) | no_more_hints | started_over
 
+// What's open. The help covers the pancake, and the list of levels takes its place.
+pub type Screen = pancake | help | levels(marked: Level)
+
 pub data App {
   seed: Int,
   level: Level,
@@ -16,9 +19,7 @@ pub data App {
   other_levels: Map<Level, Attempt> = Map(),
   knife: Knife = Knife {},
   notice: Notice? = none,
-  is_reading_help: Bool = false,
-  // The marked row of the list of levels, while that's open.
-  marked_level: Level? = none,
+  screen: Screen = :pancake,
 }
 
 pub fn App.new(seed: Int, level: Level) -> App {
@@ -94,10 +95,10 @@ pub fn App.listed_levels(self) -> List<Level> {
 
 // Moves the mark that many rows down the list of levels, if there's such a row.
 pub fn App.move_mark(edit self, steps: Int) {
-  marked = @marked_level else return
+  :levels(marked) = @screen else return
   levels = @listed_levels()
   row = levels.find(marked) else panic("the marked level isn't listed")
-  if levels.get(row + steps) is some(level) { @marked_level = level }
+  if levels.get(row + steps) is some(level) { @screen = :levels(level) }
 }
 
 // Moves on from a pancake that's solved, or else picks the notch under the knife.
@@ -110,20 +111,9 @@ pub fn App.turn_knife(edit self, steps: Int) {
   @knife.turn(steps)
 }
 
-fn App.cancel(edit self) {
+pub fn App.cancel(edit self) {
   @notice = none
   @knife.cancel()
-}
-
-// Closes the help or the list, or else cancels.
-pub fn App.back_out(edit self) {
-  if @is_reading_help {
-    @is_reading_help = false
-  } else if @marked_level is not none {
-    @marked_level = none
-  } else {
-    @cancel()
-  }
 }
 
 spec fn cuts_after_picking(game: Game, cut: Cut) -> [Cut] {

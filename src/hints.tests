@@ -7,7 +7,7 @@ import ./kitchen
 import ./puzzle
 import ./samples { across, sample_orders, sample_puzzle, sample_toppings, upright }
 import ./screens { large_screen, small_screen, top_line }
-import ./sessions { type_keys, cuts_after, frame_after, right, screen_after }
+import ./sessions { cuts_after, frame_after, right, screen_after, type_keys }
 
 // The sample's toppings and orders, with two more hidden cuts that serve nobody.
 fn app_hiding(extra_cuts: [Cut]) -> App {

@@ -1,13 +1,30 @@
 // Reading the keys, however a terminal sends them. A key's move is tested with that move's rules.
-import extra/term_ui as ui
 import server/scenarios { wait }
-import ./app { App }
+import ./app { Screen }
 import ./runs { at_home, end, has_all, press, quit, start }
 import ./samples { upright }
 import ./screens { small_screen }
-import ./sessions { app_after, cuts_after, keys_for, left, render, right, sample_app, type_keys }
+import ./sessions {
+  app_after, cuts_after, down, keys_for, left, render, right, sample_app, type_keys, up,
+}
 
 type Side = Int where 0 <= it <= 140
+
+// Returns every key that the game takes on a screen, other than Q.
+fn keys_of(open: Screen) -> List<Event> {
+  (typed, special): (Str, List<Event>) = match open {
+    :pancake => (
+      "ABCDEFGHIJKLMNOPabcdefghijklmnop UuRr?][Ss",
+      plain([:left, :right, :enter, :escape, :backspace, :tab]) + [:key(:char('h'), :ctrl)],
+    )
+    :levels(_) => ("Ss", plain([:up, :down, :enter, :escape]))
+    :help => ("", plain([:escape, :tab]))
+  }
+
+  plain(typed.char_list().map(symbol => Key.char(symbol))) + special
+}
+
+fn plain(keys: [Key]) -> List<Event> { keys.map(key => Event.key(key, :plain)) }
 
 test "Backspace lifts the last cut on a terminal that sends it as Ctrl-H" {
   expect cuts_after("aiem\x08") == [upright]
@@ -109,7 +126,7 @@ test "any keys on any screen leave a game that the hints can finish" (
   var app = App.new(seed, 1 + seed.floor_mod(7)), session = ui.Session.new((80, 24))
   for choice in choices {
     _ = render(edit session, edit app)
-    events = session.active_events().filter(event => event is not :key(:char('q' | 'Q'), _))
+    events = keys_of(app.screen) + session.active_events()  // The library has some of its own.
     session.send_event(events[choice % events.size])
   }
 

@@ -11,10 +11,10 @@ import terminal
 import extra/term_ui as ui
 import ./app { App }
 import ./autosave { Autosave }
+import ./interface
 import ./kitchen { Level }
 import ./progress { Progress, SeedChoice }
 import ./save_file { SaveFile }
-import ./view
 
 // Apart from its lock, the game only writes a file that still holds what was just read from it.
 claim never uses files except [
@@ -68,7 +68,8 @@ data State { app: App, autosave: Autosave? }
 // Saving comes first, so the player never sees a change that's neither saved nor warned of.
 fn save_and_show(edit state: State, has_color: Bool) {
   if edit state.autosave is some(autosave) { autosave.catch_up(state.app) }
-  view.show(edit state.app, is_unsaved: state.autosave?.failure is not none, has_color: has_color)
+  is_unsaved = state.autosave?.failure is not none
+  interface.update(edit state.app, is_unsaved, has_color)
 }
 
 // Takes over the terminal, runs the view until it ends, and then puts the terminal back.

@@ -4,11 +4,11 @@ import extra/tui { Color, Frame }
 import ./app { App }
 import ./game { Game }
 import ./geometry { Cut }
+import ./interface
 import ./knife { cut_name }
 import ./puzzle { Puzzle }
 import ./samples { sample_puzzle }
 import ./screens { pancake_on, small_screen }
-import ./view
 
 pub const left = "\x1b[D"
 pub const right = "\x1b[C"
@@ -26,7 +26,7 @@ pub fn sample_app() -> App { app_with(sample_puzzle()) }
 
 pub fn render(edit session: ui.Session, edit app: App, is_unsaved: Bool = false) -> Frame {
   session.render((edit provider) => with ui.View = edit provider {
-    view.show(edit app, is_unsaved: is_unsaved, has_color: true)
+    interface.update(edit app, is_unsaved, has_color: true)
   })
 }
 

@@ -1,9 +1,8 @@
-// What the screen shows, and what each key does.
+// What each screen shows, and where.
 import extra/term_ui as ui
 import extra/tui { Run, Style }
 import ./app { App, Notice }
 import ./game { Game }
-import ./geometry { Notch, notch_count }
 import ./kitchen { Level }
 import ./knife { cut_name, notch_letter }
 import ./level_list
@@ -20,36 +19,37 @@ const usual_title = Run { text: " Fair Cuts of Pancake", style: Style { bold: tr
 // This takes the title's place, since the longest top line has no room for both.
 const not_saved = Run { text: " Not saved ", style: Style { ..warning, reverse: true } }
 
-// The title, the status and the keys take a row each.
-const rows_of_text = 3
+const title_rows = 1
+const status_rows = 1
+const key_rows = 1
 
-// This runs again after every key, so the state changes only inside a handler.
-pub fn show(edit app: App, is_unsaved: Bool = false, has_color: Bool = true) {
-  if is_letter_pressed('Q') { ui.quit() }
+// The blank columns between the pancake and the orders.
+const gap = 1
+
+// The size of the picture, and the blank columns and rows that center the game on the terminal.
+pub data Layout { zoom: Zoom, padding: (Int, Int) }
+
+// Returns none if the terminal is too small for the game.
+pub fn Layout.within(columns: Int, rows: Int) -> Layout? {
+  free_columns = columns - gap - order_list.width
+  free_rows = rows - title_rows - status_rows - key_rows
+  zoom = try Zoom.largest_within(free_columns, free_rows)
+  Layout { zoom, padding: ((free_columns - zoom.columns()) / 2, (free_rows - zoom.rows()) / 2) }
+}
+
+pub fn show(app: App, layout: Layout?, is_unsaved: Bool, has_color: Bool) {
   title = if is_unsaved { not_saved } else { usual_title }
-  ui.with_size((columns, rows) => {
-    largest = Zoom.largest_within(columns - order_list.width - 1, rows - rows_of_text)
-    handle_escape_pairs(edit app, has_room: largest is not none)
-    zoom = largest else {
-      if is_unsaved { ui.styled_text([not_saved]) }
-      return ui.text(
-        "The pancake needs a terminal of 80 by 24. Make this one larger, or press Q to quit."
-      )
-    }
+  if layout is some(Layout { zoom, padding }) {
+    ui.column(padding: padding, () => match app.screen {
+      :pancake | :help => show_table(app, title, zoom, has_color)
+      :levels(marked) => show_levels(app, title, marked, zoom)
+    })
+  } else {
+    if is_unsaved { ui.styled_text([not_saved]) }
+    ui.text("The pancake needs a terminal of 80 by 24. Make this one larger, or press Q to quit.")
+  }
 
-    width = zoom.columns() + 1 + order_list.width
-    height = zoom.rows() + rows_of_text
-    padding = ((columns - width) / 2, (rows - height) / 2)
-    if app.marked_level is some(marked) {
-      ui.column(padding: padding, () => show_levels(app, title, marked, height))
-      handle_list_keys(edit app, marked)
-    } else {
-      ui.column(padding: padding, () => show_table(app, title, zoom, has_color))
-      handle_keys(edit app)
-    }
-  })
-
-  if app.is_reading_help { show_help(edit app) }
+  if app.screen is :help { show_help() }
 }
 
 fn show_table(app: App, title: Run, zoom: Zoom, has_color: Bool) {
@@ -63,7 +63,7 @@ fn show_table(app: App, title: Run, zoom: Zoom, has_color: Bool) {
     wraps: false,
   )
 
-  ui.row(height: :fixed(zoom.rows()), gap: 1, () => {
+  ui.row(height: :fixed(zoom.rows()), gap: gap, () => {
     ui.canvas(
       width: :fixed(zoom.columns()),
       (edit frame) => picture.draw(edit frame, app.game, app.knife, zoom),
@@ -76,9 +76,9 @@ fn show_table(app: App, title: Run, zoom: Zoom, has_color: Bool) {
   show_keys("A-P ←→ Space cut  U undo  R reset  ? hint  [ ] level  S list  Tab help  Q quit")
 }
 
-fn show_levels(app: App, title: Run, marked: Level, rows: Int) {
+fn show_levels(app: App, title: Run, marked: Level, zoom: Zoom) {
   ui.styled_text([title, Run { text: "   {level_list.summary(app)}" }], wraps: false)
-  level_list.show(app, marked, rows - 2)  // The title and the keys take a row each.
+  level_list.show(app, marked, zoom.rows() + status_rows)  // This screen has no status.
   show_keys("↑↓ move  Enter go to the level  Esc or S close  Q quit")
 }
 
@@ -116,62 +116,10 @@ const help_text = """
   Press Tab or Esc to go back.
   """
 
-fn show_help(edit app: App) {
+fn show_help() {
   ui.dialog("help", "How to play", width: :fixed(76), () => {
     for line in help_text.lines() { ui.label(line) }
-    if ui.is_pressed(:tab) or ui.is_pressed(:escape) { app.back_out() }
-    if is_letter_pressed('Q') { ui.quit() }
   })
-}
-
-fn handle_keys(edit app: App) {
-  for notch in 0..notch_count {
-    if is_letter_pressed(notch_letter(notch)) { app.pick(notch) }
-  }
-
-  if ui.is_pressed(:right) { app.turn_knife(1) }
-  if ui.is_pressed(:left) { app.turn_knife(-1) }
-  if ui.is_pressed(:char(' ')) { app.pick(app.knife.at) }
-  if ui.is_pressed(:enter) { app.confirm() }
-  if ui.is_pressed(:escape) { app.back_out() }
-  if is_letter_pressed('U') or is_backspace_pressed() { app.undo() }
-  if is_letter_pressed('R') { app.start_over() }
-  if ui.is_pressed(:char('?')) { app.ask_for_hint() }
-  if ui.is_pressed(:char(']')) { app.change_level(1) }
-  if ui.is_pressed(:char('[')) { app.change_level(-1) }
-  if is_letter_pressed('S') { app.marked_level = app.level }
-  if ui.is_pressed(:tab) { app.is_reading_help = true }
-}
-
-fn handle_list_keys(edit app: App, marked: Level) {
-  if ui.is_pressed(:up) { app.move_mark(-1) }
-  if ui.is_pressed(:down) { app.move_mark(1) }
-  if ui.is_pressed(:enter) { app.go_to(marked) }
-  if ui.is_pressed(:escape) or is_letter_pressed('S') { app.back_out() }
-}
-
-// Arrows begin with Esc and [ or O. When nothing follows those two, the library reports them as one
-// key with Alt, even though Alt is turned off.
-fn handle_escape_pairs(edit app: App, has_room: Bool) {
-  ui.intercept_keys(event => {
-    :key(:char(second), :alt) = event else return false
-    if second is not '[' | 'O' { return false }
-
-    // A screen that's too small only takes the keys of the help.
-    if has_room or app.is_reading_help { app.back_out() }
-    if has_room and second == '[' { app.change_level(-1) }
-    if has_room and second == 'O' { app.pick(Notch('O' - 'A')) }
-    true
-  })
-}
-
-fn is_letter_pressed(capital: Char) -> Bool {
-  ui.is_pressed(:char(capital)) or ui.is_pressed(:char(capital.lower_ascii()))
-}
-
-// Some terminals send Backspace as Ctrl-H.
-fn is_backspace_pressed() -> Bool {
-  ui.is_pressed(:backspace) or ui.is_pressed(:char('h'), mods: :ctrl)
 }
 
 fn status(app: App, has_color: Bool) -> (Text, Style) {
