@@ -136,6 +136,8 @@ pub fn App.pick(edit self, notch: Notch) {
     @game.cuts == old @game.cuts
   }
 
+  claim @notice is not some(:refused(_, :already_laid))
+
   @notice = none
   cut = @knife.pick(notch) else return
   if @game.cuts.has(cut) { return @lift(cut) }

@@ -58,6 +58,8 @@ pub table topping_text_style(kind: Kind) -> Style {
   :butter => Style { color: :numbered(178) }
 }
 
+pub const good_news = Style { color: :green, bold: true }
+pub const warning = Style { color: :red, bold: true }
 pub const star_style = Style { color: :numbered(178), bold: true }
 
 // A guest's number has the same look on their piece as in the list of orders.

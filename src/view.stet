@@ -1,23 +1,21 @@
 // What each screen shows, and where.
 import extra/term_ui as ui
 import extra/tui { Run, Style }
-import ./app { App, Notice }
+import ./app { App }
 import ./game { Game }
+import ./help
 import ./kitchen { Level }
-import ./knife { cut_name, notch_letter }
+import ./knife { cut_name }
 import ./level_list
 import ./order_list
 import ./palette
 import ./picture { Zoom }
-import ./stars { Award }
-
-const good_news = Style { color: :green, bold: true }
-const warning = Style { color: :red, bold: true }
+import ./status
 
 const usual_title = Run { text: " Fair Cuts of Pancake", style: Style { bold: true } }
 
 // This takes the title's place, since the longest top line has no room for both.
-const not_saved = Run { text: " Not saved ", style: Style { ..warning, reverse: true } }
+const not_saved = Run { text: " Not saved ", style: Style { ..palette.warning, reverse: true } }
 
 const title_rows = 1
 const status_rows = 1
@@ -49,7 +47,7 @@ pub fn show(app: App, layout: Layout?, is_unsaved: Bool, has_color: Bool) {
     ui.text("The pancake needs a terminal of 80 by 24. Make this one larger, or press Q to quit.")
   }
 
-  if app.screen is :help { show_help() }
+  if app.screen is :help { help.show() }
 }
 
 fn show_table(app: App, title: Run, zoom: Zoom, has_color: Bool) {
@@ -71,8 +69,7 @@ fn show_table(app: App, title: Run, zoom: Zoom, has_color: Bool) {
     order_list.show(app.game, app.level, zoom.rows())
   })
 
-  (message, style) = status(app, has_color)
-  ui.label(" {message}", style: style)
+  status.show(app, has_color)
   show_keys("A-P ←→ Space cut  U undo  R reset  ? hint  [ ] level  S list  Tab help  Q quit")
 }
 
@@ -92,86 +89,4 @@ fn star_list(game: Game) -> Text {
 fn hint_list(game: Game) -> Text {
   if game.hints.is_empty() { return "" }
   "   hints {game.hints.map(hint => cut_name(hint)).join(" ")}"
-}
-
-const help_text = """
-  Cut the pancake so that every guest gets a piece with the toppings they
-  ordered. "2 berries" means exactly two, and "2+ berries" two or more. A
-  topping that an order doesn't mention doesn't matter.
-
-  Each piece serves one guest, and pieces may be left over. They're handed
-  out for you, to as many guests as can be. No cut may touch a topping.
-  A first win earns three stars with no hints, one with all, or else two.
-
-  A to P        pick a notch: two make a cut, or lift one that's there
-  ← → Space     move around the rim and pick, to preview a cut
-  Esc           cancel a cut that's half picked
-  U, Backspace  lift the last cut
-  R             start over: hints you've seen still count for stars
-  ?             reveal one of the chef's hidden cuts
-  [ ]           go to the previous or the next level
-  S             list the levels and their stars
-  Q             quit
-
-  Press Tab or Esc to go back.
-  """
-
-fn show_help() {
-  ui.dialog("help", "How to play", width: :fixed(76), () => {
-    for line in help_text.lines() { ui.label(line) }
-  })
-}
-
-fn status(app: App, has_color: Bool) -> (Text, Style) {
-  if app.notice is some(notice) { return notice_text(notice, app.game) }
-  if app.knife.start is some(start) {
-    look = if has_color { "green" } else { "bold" }
-    return (
-      "From {notch_letter(start)} to where? The {look} notches are clear of toppings. Esc cancels.",
-      Style {},
-    )
-  }
-
-  if app.game.is_won() and app.game.award is some(award) {
-    return (praise(award, app.level), good_news)
-  }
-
-  if app.game.cuts.size == app.game.cuts_allowed() {
-    return ("Someone is still hungry. Press U, or pick a cut's two notches to lift it.", Style {})
-  }
-
-  ("Type the letters of two notches to cut between them.", Style {})
-}
-
-fn praise(award: Award, level: Level) -> Text {
-  help = if award.hints_seen == 0 {
-    "no hints"
-  } else {
-    award.hints_seen.with_noun("hint", "hints")
-  }
-
-  earned = award.stars.with_noun("star", "stars")
-  next = if level == Int.max_value() {
-    "That was the last pancake."
-  } else {
-    "Press Enter for the next pancake."
-  }
-
-  "Everyone is served, with {help}! {earned}. {next}"
-}
-
-fn notice_text(notice: Notice, game: Game) -> (Text, Style) {
-  match notice {
-    :hinted(cut) if game.cuts.has(cut) =>
-      ("Hint: your cut {cut_name(cut)} is one of the chef's.", good_news)
-    :hinted(cut) => ("Hint: the chef cuts {cut_name(cut)}.", good_news)
-    :no_more_hints => ("That's every hint. Lay just those cuts, and everyone is served.", Style {})
-    :started_over => ("Started over.", Style {})
-    :lifted(cut) => ("Lifted {cut_name(cut)}.", Style {})
-    :refused(cut, :through(topping)) =>
-      ("{cut_name(cut)} would go through {topping.kind.named}.", warning)
-    :refused(cut, :already_laid) => ("{cut_name(cut)} is already cut.", warning)
-    :refused(_, :no_cuts_left) =>
-      ("No cuts left. Press U, or pick a cut's two notches to lift it.", warning)
-  }
 }

@@ -1,6 +1,6 @@
-// The layout: what fits each screen, and the words of the help and the line of keys.
-import ./samples { lay_hidden_cuts, upright }
-import ./sessions { cuts_after, screen_after, type_keys, winning_keys }
+// What fits on a terminal of each size, and where it goes.
+import ./samples { lay_hidden_cuts }
+import ./sessions { type_keys, winning_keys }
 
 test "nothing is cut short on the smallest screen" {
   var app = App.new(each(0..20), each(3, 7))
@@ -9,27 +9,11 @@ test "nothing is cut short on the smallest screen" {
   expect not type_keys(edit app, "").contains("…")
 }
 
-test "the help fits the screen, and no cut is laid behind it" {
-  expect screen_after("\t").contains("How to play") and not screen_after("\t").contains("…")
-  expect cuts_after("\tai") == []
-  expect cuts_after("\t{each("\t", "\x1b")}ai") == [upright]
-}
-
 test "the longest top line and the longest praise fit the smallest screen" {
   (level, ending) = each((Int.max_value() - 1, "next pancake."), (Int.max_value(), "last pancake."))
   var app = App.new(0, level)
   screen = type_keys(edit app, each("", "??") + winning_keys(app) + "????\x1b")
   expect screen.contains("★★") and screen.contains(ending) and not screen.contains("…")
-}
-
-test "the help and the line of keys mention S" {
-  expect screen_after("").contains("S list") and screen_after("\t").contains("S             list")
-}
-
-test "the help and the line of keys mention R, and fit to their ends" {
-  expect screen_after("").contains("R reset") and screen_after("").contains("Q quit")
-  expect screen_after("\t").contains("R             start over")
-  for line in help_text.lines() { expect screen_after("\t").contains(line) }
 }
 
 test "the picture is large from 116 by 44, and the small one is centered on anything less" {
