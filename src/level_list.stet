@@ -9,8 +9,6 @@ import ./palette
 // The rows above and below the levels, which say whether there are more.
 const other_rows = 2
 
-const quiet = Style { dim: true }
-
 pub fn summary(app: App) -> Text {
   total = app.attempts().values().sum(attempt => Int(attempt.award?.stars else 0))
   "seed {app.seed}   {total.with_noun("star", "stars")} in all"
@@ -26,7 +24,7 @@ pub fn show(app: App, marked: Level, rows: Int) {
   digits = "{levels[levels.size - 1]}".size
 
   ui.column(height: :fixed(rows), () => {
-    ui.label(if first > 0 { "   ↑ more" } else { "" }, style: quiet)
+    ui.label(if first > 0 { "   ↑ more" } else { "" }, style: palette.quiet)
     for level in levels[first..first + count] {
       is_marked = level == marked
       name = " {if is_marked { ">" } else { " " }} level {"{level}".pad_end(digits)} "
@@ -40,7 +38,7 @@ pub fn show(app: App, marked: Level, rows: Int) {
       )
     }
 
-    ui.label(if first + count < levels.size { "   ↓ more" } else { "" }, style: quiet)
+    ui.label(if first + count < levels.size { "   ↓ more" } else { "" }, style: palette.quiet)
   })
 }
 
@@ -49,5 +47,9 @@ fn standing(attempt: Attempt) -> Run {
     return Run { text: award.symbols(), style: palette.star_style }
   }
 
-  if attempt.is_blank() { Run { text: "new", style: quiet } } else { Run { text: "started" } }
+  if attempt.is_blank() {
+    Run { text: "new", style: palette.quiet }
+  } else {
+    Run { text: "started" }
+  }
 }

@@ -1,6 +1,6 @@
 // The list beside the pancake: the cuts so far, and each guest's order and plate.
 import extra/term_ui as ui
-import extra/tui { Run, Style }
+import extra/tui { Run }
 import ./game { Game, Service }
 import ./kitchen { Level }
 import ./knife { cut_name }
@@ -18,22 +18,30 @@ const names = [
   "Milo", "Noor", "Otto", "Pia", "Rafa", "Suki", "Theo", "Uma", "Vic", "Wren", "Yara",
 ]
 
-const quiet = Style { dim: true }
+// These skip through the names, so that a list of guests doesn't read as A, B, C, and the next
+// level's doesn't just shift it by a row. There are 23 names, which is prime, so neither step comes
+// back to a name before it has visited them all, and no two guests at a table share one.
+const level_step = 5
+const guest_step = 3
 
-// Each level has other guests.
+fn guest_name(level: Level, guest: Size) -> Str {
+  // The level is reduced first, since the highest ones would overflow.
+  names[(level % names.size * level_step + guest * guest_step) % names.size]
+}
+
 pub fn show(game: Game, level: Level, rows: Int) {
   service = game.service()
   guests = game.puzzle.orders.size
   ui.column(width: :fixed(width), gap: 1, () => {
     ui.column(() => {
       served = service.plates.count(plate => plate is not none)
-      ui.label("{served} of {guests} guests served", style: Style { bold: true })
+      ui.label("{served} of {guests} guests served", style: palette.strong)
       ui.styled_text(cut_runs(game), wraps: false)
     })
 
     ui.column(gap: if other_rows + 3 * guests - 1 <= rows { 1 } else { 0 }, () => {
       for guest, order in game.puzzle.orders {
-        name = names[(level % names.size * 5 + guest * 3) % names.size]
+        name = guest_name(level, guest)
         ui.column(() => {
           ui.styled_text(guest_runs(guest, name, order, service), wraps: false)
           ui.styled_text(order_runs(order), wraps: false)
@@ -49,7 +57,7 @@ fn cut_runs(game: Game) -> List<Run> {
   [
     Run { text: "Cuts" },
     Run { text: game.cuts.map(cut => "  {cut_name(cut)}").join("") },
-    Run { text: "  ?-?".repeat(game.cuts_allowed() - game.cuts.size), style: quiet },
+    Run { text: "  ?-?".repeat(game.cuts_allowed() - game.cuts.size), style: palette.quiet },
   ]
 }
 
@@ -59,12 +67,12 @@ fn guest_runs(guest: Size, name: Str, order: Order, service: Service) -> List<Ru
   piece = service.plates[guest] else {
     is_taken = service.tallies.any(tally => order.accepts(tally))
     remark = if is_taken { " wants another's piece" } else { " is waiting" }
-    return [Run { text: title, style: Style { bold: true } }, Run { text: remark, style: quiet }]
+    return [Run { text: title, style: palette.strong }, Run { text: remark, style: palette.quiet }]
   }
 
   var runs: List<Run> = [
     Run { text: title, style: palette.label_style(piece) },
-    Run { text: " ✓ ", style: Style { color: :green, bold: true } },
+    Run { text: " ✓ ", style: palette.good_news },
   ]
 
   runs.append(tally_runs(service.tallies[piece]))

@@ -1,5 +1,5 @@
-// The game's colors and symbols. The colors are all among the 256 that most terminals have, so
-// on those terminals, colors that differ here differ on the screen too.
+// The game's colors, styles and symbols. The colors are all among the 256 that most terminals
+// have, so on those terminals, colors that differ here differ on the screen too.
 import extra/tui { Color, Style }
 import ./pieces { Kind, Piece }
 
@@ -51,6 +51,9 @@ pub table topping_style(kind: Kind) -> Style {
   :butter => Style { color: :numbered(166), background: :numbered(226) }
 }
 
+// A topping that's in the way of the knife's aim.
+pub const blocked_topping_style = Style { color: notch_color, background: blocked_color }
+
 // These are for words, and can be read on a dark terminal or a light one.
 pub table topping_text_style(kind: Kind) -> Style {
   :berry  => Style { color: :numbered(135) }
@@ -58,11 +61,21 @@ pub table topping_text_style(kind: Kind) -> Style {
   :butter => Style { color: :numbered(178) }
 }
 
-pub const good_news = Style { color: :green, bold: true }
-pub const warning = Style { color: :red, bold: true }
-pub const star_style = Style { color: :numbered(178), bold: true }
-
 // A guest's number has the same look on their piece as in the list of orders.
 pub fn label_style(piece: Piece) -> Style {
   Style { color: :numbered(16), background: piece_color(piece), bold: true }
 }
+
+// The looks of the text.
+pub const strong = Style { bold: true }
+pub const quiet = Style { dim: true }
+pub const good_news = Style { color: :green, bold: true }
+pub const warning = Style { color: :red, bold: true }
+pub const alarm = Style { ..warning, reverse: true }
+pub const hint_style = Style { color: :green }
+pub const star_style = Style { color: :numbered(178), bold: true }
+
+// The letters of a half-picked cut's first notch, and of those that it could go to. The status
+// calls the clear ones green, or bold on a terminal without color.
+pub const picked_notch_style = Style { color: :cyan, bold: true, underline: true }
+pub const clear_notch_style = good_news

@@ -16,7 +16,8 @@ pub table Zoom | pixel: Int {
   small        | grid_width
 }
 
-// The notches' letters stand on a circle just outside the rim.
+// The notches' letters stand on a circle just outside the rim. At 9/5 of a pixel out, their cells
+// all miss the pancake, and the game just fills 80 by 24 or 116 by 44. Two pixels would take 118.
 fn Zoom.letter_radius(self) -> Int { pancake_radius + @pixel * 9 / 5 }
 
 // How far the picture reaches from its middle cell.
@@ -190,7 +191,7 @@ fn join_pixels(upper: Pixel, lower: Pixel) -> (Str, Style) {
 
 fn Scene.topping_style(self, topping: Topping) -> Style {
   if @knife.aim() is some(aim) and aim.touches(topping.center) {
-    Style { color: palette.notch_color, background: palette.blocked_color }
+    palette.blocked_topping_style
   } else {
     palette.topping_style(topping.kind)
   }
@@ -255,8 +256,8 @@ fn Scene.draw_letter(self, edit frame: Frame, notch: Notch) {
 
 // Once a cut has its first end, the letters show where it could go.
 fn Scene.letter_style(self, notch: Notch) -> Style {
-  start = @knife.start else return Style { bold: true }
-  if notch == start { return Style { color: :cyan, bold: true, underline: true } }
+  start = @knife.start else return palette.strong
+  if notch == start { return palette.picked_notch_style }
   is_clear = @game.topping_in_the_way(Cut.between(start, notch)) is none
-  if is_clear { Style { color: :green, bold: true } } else { Style { dim: true } }
+  if is_clear { palette.clear_notch_style } else { palette.quiet }
 }

@@ -1,6 +1,6 @@
 // What each screen shows, and where.
 import extra/term_ui as ui
-import extra/tui { Run, Style }
+import extra/tui { Run }
 import ./app { App }
 import ./game { Game }
 import ./help
@@ -12,10 +12,10 @@ import ./palette
 import ./picture { Zoom }
 import ./status
 
-const usual_title = Run { text: " Fair Cuts of Pancake", style: Style { bold: true } }
+const usual_title = Run { text: " Fair Cuts of Pancake", style: palette.strong }
 
 // This takes the title's place, since the longest top line has no room for both.
-const not_saved = Run { text: " Not saved ", style: Style { ..palette.warning, reverse: true } }
+const not_saved = Run { text: " Not saved ", style: palette.alarm }
 
 const title_rows = 1
 const status_rows = 1
@@ -54,9 +54,9 @@ fn show_table(app: App, title: Run, zoom: Zoom, has_color: Bool) {
   ui.styled_text(
     [
       title,
-      Run { text: "   level {app.level}", style: Style { dim: true } },
+      Run { text: "   level {app.level}", style: palette.quiet },
       Run { text: star_list(app.game), style: palette.star_style },
-      Run { text: hint_list(app.game), style: Style { color: :green } },
+      Run { text: hint_list(app.game), style: palette.hint_style },
     ],
     wraps: false,
   )
@@ -79,7 +79,7 @@ fn show_levels(app: App, title: Run, marked: Level, zoom: Zoom) {
   show_keys("↑↓ move  Enter go to the level  Esc or S close  Q quit")
 }
 
-fn show_keys(keys: Str) { ui.label(" {keys}", style: Style { dim: true }) }
+fn show_keys(keys: Str) { ui.label(" {keys}", style: palette.quiet) }
 
 fn star_list(game: Game) -> Text {
   award = game.award else return ""
