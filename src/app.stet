@@ -101,6 +101,12 @@ pub fn App.move_mark(edit self, steps: Int) {
   if levels.get(row + steps) is some(level) { @screen = :levels(level) }
 }
 
+// Returns the cut to preview. One that was just refused stays in sight for as long as its notice,
+// so that the player can see what was in its way.
+pub fn App.aim(self) -> Cut? {
+  if @notice is :refused(cut, _) { cut } else { @knife.aim() }
+}
+
 // Moves on from a pancake that's solved, or else picks the notch under the knife.
 pub fn App.confirm(edit self) {
   if @game.is_won() and @knife.start is none { @change_level(1) } else { @pick(@knife.at) }
@@ -142,10 +148,7 @@ pub fn App.pick(edit self, notch: Notch) {
   cut = @knife.pick(notch) else return
   if @game.cuts.has(cut) { return @lift(cut) }
 
-  @game.lay(cut) catch refusal {
-    @notice = :refused(cut, refusal)
-    @knife.refused = cut
-  }
+  @game.lay(cut) catch refusal { @notice = :refused(cut, refusal) }
 }
 
 // Takes back a cut that's half picked, or else the last one that was laid.
@@ -173,7 +176,7 @@ pub fn App.ask_for_hint(edit self) {
 }
 
 pub fn App.start_over(edit self) {
-  claim @game.cuts == [] and @game.hints == [] and @knife.start is none and @knife.aim() is none
+  claim @game.cuts == [] and @game.hints == [] and @knife.start is none and @aim() is none
   claim @seed == old @seed and @level == old @level and @game.puzzle == old @game.puzzle
   claim identical(@other_levels, old @other_levels)
 

@@ -48,10 +48,11 @@ fn nearest_step(length: Int, step: Int) -> Int {
 // terminal without color.
 type Pixel = ink(Color) | paper(Color)
 
-type Scene { game: read Game, knife: Knife, zoom: Zoom }
+type Scene { game: read Game, knife: Knife, aim: Cut?, zoom: Zoom }
 
-pub fn draw(edit frame: Frame, game: Game, knife: Knife, zoom: Zoom) {
-  scene = Scene { game, knife, zoom }
+// `aim` is drawn in dashes, as a cut that isn't laid.
+pub fn draw(edit frame: Frame, game: Game, knife: Knife, aim: Cut?, zoom: Zoom) {
+  scene = Scene { game, knife, aim, zoom }
   for row in 0..zoom.rows() {
     for column in 0..zoom.columns() {
       (upper, lower) = scene.pixels_in(column, row)
@@ -92,7 +93,7 @@ fn Scene.pixel_at(self, point: Point) -> Pixel {
   claim if @is_on_any_line(point) { result is :ink(color) and palette.is_line_color(color) }
 
   if not is_within(point, middle, pancake_radius) { return :paper(:usual) }
-  if @knife.aim() is some(aim) and is_on_dashes(aim, @zoom, point) {
+  if @aim is some(aim) and is_on_dashes(aim, @zoom, point) {
     is_clear = @game.topping_in_the_way(aim) is none
     return :ink(if is_clear { palette.aim_color } else { palette.blocked_color })
   }
@@ -126,7 +127,7 @@ spec fn Scene.is_bare(self, point: Point) -> Bool {
 spec fn Scene.is_on_any_line(self, point: Point) -> Bool {
   is_laid = any cut in @game.cuts { is_on_line(cut, @zoom, point) }
   is_hinted = any hint in @game.hints { is_on_dashes(hint, @zoom, point) }
-  is_aimed = @knife.aim() is some(aim) and is_on_dashes(aim, @zoom, point)
+  is_aimed = @aim is some(aim) and is_on_dashes(aim, @zoom, point)
   is_within(point, middle, pancake_radius) and (is_laid or is_hinted or is_aimed)
 }
 
@@ -146,7 +147,7 @@ pub proof fn only_pieces_share_colors(scene: Scene, a: Point, b: Point) {
 pub proof fn pixels_ignore_hidden_cuts(a: Scene, b: Scene, point: Point) {
   require a.game.puzzle.toppings == b.game.puzzle.toppings
   require a.game.cuts == b.game.cuts and a.game.hints == b.game.hints
-  require a.knife == b.knife and a.zoom == b.zoom
+  require a.aim == b.aim and a.zoom == b.zoom
 
   claim a.pixel_at(point) == b.pixel_at(point)
 }
@@ -190,7 +191,7 @@ fn join_pixels(upper: Pixel, lower: Pixel) -> (Str, Style) {
 }
 
 fn Scene.topping_style(self, topping: Topping) -> Style {
-  if @knife.aim() is some(aim) and aim.touches(topping.center) {
+  if @aim is some(aim) and aim.touches(topping.center) {
     palette.blocked_topping_style
   } else {
     palette.topping_style(topping.kind)

@@ -8,9 +8,9 @@ import ./screens {
 }
 import ./sessions { frame_after, sample_app }
 
-fn drawn(game: Game, zoom: Zoom) -> Frame {
+fn drawn(game: Game, zoom: Zoom, knife: Knife = Knife {}) -> Frame {
   var frame = Frame.new((zoom.columns(), zoom.rows()))
-  draw(edit frame, game, Knife {}, zoom)
+  draw(edit frame, game, knife, knife.aim(), zoom)
   frame
 }
 
@@ -18,8 +18,8 @@ fn scale_of(frame: Frame, zoom: Zoom) -> Scale {
   Scale { column: frame.columns / 2, row: frame.rows / 2, width: zoom.pixel }
 }
 
-fn dots_of(game: Game, zoom: Zoom) -> List<Dot> {
-  frame = drawn(game, zoom)
+fn dots_of(game: Game, zoom: Zoom, knife: Knife = Knife {}) -> List<Dot> {
+  frame = drawn(game, zoom, knife)
   scale_of(frame, zoom).dots_of(cells_of(frame))
 }
 
@@ -56,10 +56,9 @@ fn lines_among(toppings: [Topping], cuts: [Cut], zoom: Zoom) -> List<Dot> {
   for cut in cuts[..2] { game.lay(cut) }
   _ = game.reveal_hint()
 
-  var frame = Frame.new((zoom.columns(), zoom.rows()))
-  draw(edit frame, game, Knife { start: cuts[3].from, at: cuts[3].to }, zoom)
+  knife = Knife { start: cuts[3].from, at: cuts[3].to }
   inks = [palette.cut_color, palette.hint_color, palette.aim_color]
-  scale_of(frame, zoom).dots_of(cells_of(frame)).filter(dot => inks.has(dot.color))
+  dots_of(game, zoom, knife).filter(dot => inks.has(dot.color))
 }
 
 fn has_ink(game: Game, color: Color) -> Bool {
@@ -136,8 +135,7 @@ test "toppings hide no part of a line that misses them" (seed: Int, zoom: Zoom) 
 }
 
 test "aiming marks the toppings in the way, and the notches that are clear" {
-  var frame = Frame.new((Zoom.small.columns(), Zoom.small.rows()))
-  draw(edit frame, Game.new(sample_puzzle()), Knife { start: 2, at: 10 }, :small)
+  frame = drawn(Game.new(sample_puzzle()), :small, Knife { start: 2, at: 10 })
   runs = frame.runs().flat_map(row => row)
   expect runs.filter(run => run.style.background == palette.blocked_color).map(run => run.text)
     == ["●", "●"]

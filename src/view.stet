@@ -64,7 +64,7 @@ fn show_table(app: App, title: Run, zoom: Zoom, has_color: Bool) {
   ui.row(height: :fixed(zoom.rows()), gap: gap, () => {
     ui.canvas(
       width: :fixed(zoom.columns()),
-      (edit frame) => picture.draw(edit frame, app.game, app.knife, zoom),
+      (edit frame) => picture.draw(edit frame, app.game, app.knife, app.aim(), zoom),
     )
     order_list.show(app.game, app.level, zoom.rows())
   })
