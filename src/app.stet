@@ -29,17 +29,15 @@ pub fn App.new(seed: Int, level: Level) -> App {
 // Every level is checked against its pancake now, so that the list doesn't go by a cut that's
 // dropped.
 pub fn App.resume(seed: Int, saved: SeedProgress) -> App {
-  var app = App.new(seed, saved.level)
+  var other_levels = Map<Level, Attempt>()
   for level, attempt in saved.attempts {
-    game = Game.resume(cook(seed, level), attempt)
-    if level == saved.level {
-      app.game = game
-    } else if not game.attempt().is_blank() {
-      app.other_levels[level] = game.attempt()
-    }
+    if level == saved.level { continue }
+    allowed = Game.resume(cook(seed, level), attempt).attempt()
+    if not allowed.is_blank() { other_levels[level] = allowed }
   }
 
-  app
+  game = Game.resume(cook(seed, saved.level), saved.attempts.get(saved.level) else Attempt {})
+  App { seed, level: saved.level, game, other_levels }
 }
 
 pub fn App.progress(self) -> SeedProgress { SeedProgress { level: @level, attempts: @attempts() } }

@@ -164,6 +164,14 @@ pub fn Game.topping_in_the_way(self, cut: Cut) -> Topping? {
   @puzzle.toppings.first_where(topping => cut.touches(topping.center))
 }
 
+// Any change to the cuts can be the first win. Even lifting them all is, if there's a lone guest.
+fn Game.set_cuts(edit self, take cuts: List<Cut>) {
+  proved require are_allowed_cuts(cuts, @puzzle)
+
+  @cuts = cuts
+  @award = @award else award_if_won(@puzzle, @cuts, seen_hints(@hints, @cleared_hints))
+}
+
 pub type Refusal = through(Topping) | already_laid | no_cuts_left
 
 pub fn Game.lay(edit self, cut: Cut) {
@@ -181,22 +189,16 @@ pub fn Game.lay(edit self, cut: Cut) {
   if @cuts.has(cut) { fail Refusal.already_laid }
   if @topping_in_the_way(cut) is some(topping) { fail Refusal.through(topping) }
   if @cuts.size == @cuts_allowed() { fail Refusal.no_cuts_left }
-  @cuts.push(cut)
-  @award = @award else award_if_won(@puzzle, @cuts, seen_hints(@hints, @cleared_hints))
+  @set_cuts(@cuts + [cut])
 }
 
 // Takes back a cut, if it has been laid.
 pub fn Game.lift(edit self, cut: Cut) {
-  claim every other: Cut {
-    @cuts.has(other) == (other != cut and (old @cuts).has(other))
-  }
-
   // The others stay in the order that they were laid, which undo and the colors rely on.
   claim @cuts == (old @cuts).filter(other => other != cut)
   claim @puzzle == old @puzzle and @hints == old @hints
 
-  if @cuts.find(cut) is some(index) { @cuts.remove(index) }
-  @award = @award else award_if_won(@puzzle, @cuts, seen_hints(@hints, @cleared_hints))
+  @set_cuts(@cuts.filter(other => other != cut))
 }
 
 // Reveals one more hidden cut, and prefers one that the player hasn't found. Returns none once
@@ -230,10 +232,7 @@ pub fn Game.start_over(edit self) {
 
   @cleared_hints = seen_hints(@hints, @cleared_hints)
   @hints.clear()
-  @cuts.clear()
-
-  // As with any lift, this wins if what's left serves everyone, though that takes a lone guest.
-  @award = @award else award_if_won(@puzzle, @cuts, @cleared_hints)
+  @set_cuts([])
 }
 
 // What lies on each piece, and which piece each guest has.
