@@ -132,7 +132,7 @@ spec fn cuts_after_picking(game: Game, cut: Cut) -> [Cut] {
 
 // The second notch of a pair lays that cut, or lifts it if it's already there.
 pub fn App.pick(edit self, notch: Notch) {
-  claim @game.puzzle == old @game.puzzle and @game.hints == old @game.hints
+  claim @game.puzzle == old @game.puzzle and @game.visible_hints == old @game.visible_hints
   claim @knife.start == if old @knife.start is none { some(notch) } else { none }
   claim if old @knife.start is some(start) and start != notch {
     @game.cuts == cuts_after_picking(old @game, Cut.between(start, notch))
@@ -163,10 +163,10 @@ pub fn App.undo(edit self) {
 }
 
 pub fn App.ask_for_hint(edit self) {
-  claim (old @game.hints).is_prefix_of(@game.hints)
-  claim @game.hints.size
-    == (old @game.hints).size
-      + Int(any cut in @game.puzzle.hidden_cuts { not (old @game.hints).has(cut) })
+  claim (old @game.visible_hints).is_prefix_of(@game.visible_hints)
+  claim @game.visible_hints.size
+    == (old @game.visible_hints).size
+      + Int(any cut in @game.puzzle.hidden_cuts { not (old @game.visible_hints).has(cut) })
   claim @game.cuts == old @game.cuts and @game.puzzle == old @game.puzzle
 
   @knife.cancel()
@@ -174,13 +174,13 @@ pub fn App.ask_for_hint(edit self) {
 }
 
 pub fn App.start_over(edit self) {
-  claim @game.cuts == [] and @game.hints == [] and @knife.start is none and @aim() is none
+  claim @game.cuts == [] and @game.visible_hints == [] and @knife.start is none and @aim() is none
   claim @seed == old @seed and @level == old @level and @game.puzzle == old @game.puzzle
   claim identical(@other_levels, old @other_levels)
 
   // It's no way to better stars.
   claim if old @game.award is not none { @game.award == old @game.award }
-  claim every cut: Cut { @game.has_shown(cut) == (old @game).has_shown(cut) }
+  claim every cut: Cut { @game.has_seen_hint(cut) == (old @game).has_seen_hint(cut) }
 
   @game.start_over()
   @knife.cancel()

@@ -6,8 +6,8 @@ type Move = hint | undo | hidden_cut(u8) | cut(Cut) | next | previous | restart 
 // its first win sets the stars by every hint that was ever revealed.
 data LevelModel {
   cuts: List<Cut> = [],
-  hints: List<Cut> = [],
-  ever_hinted: Set<Cut> = Set(),
+  visible_hints: List<Cut> = [],
+  seen_hints: Set<Cut> = Set(),
   stars: Int? = none,
 }
 
@@ -44,18 +44,18 @@ test "through any moves and restarts, each pancake keeps its cuts, hints and fir
 
     edit model = levels.get_or_insert(app.level, LevelModel {})
     if app.notice is :hinted(hint) {
-      model.hints.push_unique(hint)
-      model.ever_hinted.add(hint)
+      model.visible_hints.push_unique(hint)
+      model.seen_hints.add(hint)
     }
 
-    if move is :start_over { model = LevelModel { ..model, cuts: [], hints: [] } }
+    if move is :start_over { model = LevelModel { ..model, cuts: [], visible_hints: [] } }
     if move is :undo | :hidden_cut(_) | :cut(_) { model.cuts = app.game.cuts }
     if model.stars is none and app.game.is_won() {
-      count = model.ever_hinted.size
+      count = model.seen_hints.size
       model.stars = if count == 0 { 3 } else if count == hidden.size { 1 } else { 2 }
     }
 
-    expect app.game.cuts == model.cuts and app.game.hints == model.hints
+    expect app.game.cuts == model.cuts and app.game.visible_hints == model.visible_hints
     expect app.game.award.map(award => Int(award.stars)) == model.stars
   }
 }

@@ -18,7 +18,7 @@ fn app_hiding(extra_cuts: [Cut]) -> App {
 test "hints reveal one cut at a time, starting with those not yet found" {
   var game = Game.new(sample_puzzle())
   game.lay(upright)
-  expect game.reveal_hint() == across and game.hints == [across]
+  expect game.reveal_hint() == across and game.visible_hints == [across]
   expect game.reveal_hint() == upright
   expect game.reveal_hint() is none and game.cuts == [upright]
 }
@@ -27,14 +27,14 @@ test "laying the hinted cuts wins, in any order" (seed: Int, shuffle: Int) {
   var game = Game.new(kitchen.cook(seed, each(1..=7))), rng = random.new(shuffle)
   while game.reveal_hint() is not none {}
 
-  var hints = copy game.hints
+  var hints = copy game.visible_hints
   rng.shuffle(edit hints)
   expect hints_win(game, hints)
   for hint in hints { game.lay(hint) }
   expect game.is_won()
 }
 
-test "each ? shows one more hidden cut, which stays on the screen" {
+test "each ? reveals one more hidden cut, which stays on the screen" {
   expect not screen_after("").contains("A-I")
   expect screen_after("?").contains("the chef cuts A-I.") and not screen_after("?").contains("E-M")
   expect screen_after("??{right}").contains("hints A-I E-M") and cuts_after("??") == []

@@ -132,7 +132,7 @@ test "any keys on any screen leave a game that the hints can finish" (
 
   _ = type_keys(edit app, "", (columns, rows))
   _ = type_keys(edit app, "\x1buuuuu????")
-  expect type_keys(edit app, keys_for(app.game.hints)).contains("Everyone is served")
+  expect type_keys(edit app, keys_for(app.game.visible_hints)).contains("Everyone is served")
 }
 
 test "in the help or on a small terminal, Q and Ctrl-C quit, and only Q says how to come back"

@@ -86,7 +86,7 @@ fn Scene.pixel_at(self, point: Point) -> Pixel {
   }
 
   claim if result == :ink(palette.hint_color) {
-    any hint in @game.hints { is_on_line(hint, @zoom, point) }
+    any hint in @game.visible_hints { is_on_line(hint, @zoom, point) }
   }
 
   // Only another line can hide part of a line, so none seems to pass under a topping.
@@ -99,7 +99,9 @@ fn Scene.pixel_at(self, point: Point) -> Pixel {
   }
 
   if @game.cuts.any(cut => is_on_line(cut, @zoom, point)) { return :ink(palette.cut_color) }
-  if @game.hints.any(hint => is_on_dashes(hint, @zoom, point)) { return :ink(palette.hint_color) }
+  if @game.visible_hints.any(hint => is_on_dashes(hint, @zoom, point)) {
+    return :ink(palette.hint_color)
+  }
 
   // A line that just misses a topping can share a pixel with its edge, so the lines come first.
   for topping in @game.puzzle.toppings {
@@ -126,7 +128,7 @@ spec fn Scene.is_bare(self, point: Point) -> Bool {
 // The point is on the pancake, and on a cut that's laid, hinted or aimed.
 spec fn Scene.is_on_any_line(self, point: Point) -> Bool {
   is_laid = any cut in @game.cuts { is_on_line(cut, @zoom, point) }
-  is_hinted = any hint in @game.hints { is_on_dashes(hint, @zoom, point) }
+  is_hinted = any hint in @game.visible_hints { is_on_dashes(hint, @zoom, point) }
   is_aimed = @aim is some(aim) and is_on_dashes(aim, @zoom, point)
   is_within(point, middle, pancake_radius) and (is_laid or is_hinted or is_aimed)
 }
@@ -146,7 +148,7 @@ pub proof fn only_pieces_share_colors(scene: Scene, a: Point, b: Point) {
 // No pixel gives away a hidden cut, since it would be the same whatever they were.
 pub proof fn pixels_ignore_hidden_cuts(a: Scene, b: Scene, point: Point) {
   require a.game.puzzle.toppings == b.game.puzzle.toppings
-  require a.game.cuts == b.game.cuts and a.game.hints == b.game.hints
+  require a.game.cuts == b.game.cuts and a.game.visible_hints == b.game.visible_hints
   require a.aim == b.aim and a.zoom == b.zoom
 
   claim a.pixel_at(point) == b.pixel_at(point)

@@ -158,17 +158,17 @@ test "each hint draws one more cut, and only that one" {
   for shown in 1..=4 {
     _ = game.reveal_hint()
     dashes = dots_of(game, zoom).filter(dot => dot.color == palette.hint_color)
-    expect dashes.all(dot => game.hints.any(hint => is_along(hint, dot, zoom)))
+    expect dashes.all(dot => game.visible_hints.any(hint => is_along(hint, dot, zoom)))
 
     // A cut is drawn if it has several dashes that no other hint accounts for.
     drawn_cuts = game.puzzle.hidden_cuts.filter(cut => {
-      others = game.hints.filter(hint => hint != cut)
+      others = game.visible_hints.filter(hint => hint != cut)
       dashes.count(
         dot => is_along(cut, dot, zoom) and not others.any(other => is_along(other, dot, zoom))
       ) >= 5
     })
 
-    expect drawn_cuts.size == shown and drawn_cuts.all(cut => game.hints.has(cut))
+    expect drawn_cuts.size == shown and drawn_cuts.all(cut => game.visible_hints.has(cut))
   }
 }
 

@@ -15,7 +15,9 @@ test "starting over clears the cuts and the hints, and keeps the stars" {
   expect game.reveal_hint() == across
   game.lay(across)
   game.start_over()
-  expect game.cuts == [] and game.hints == [] and game.award == Award { stars: 2, hints_seen: 1 }
+  expect game.cuts == []
+    and game.visible_hints == []
+    and game.award == Award { stars: 2, hints_seen: 1 }
   expect game.reveal_hint() == upright and game.reveal_hint() == across
 }
 

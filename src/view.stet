@@ -87,6 +87,6 @@ fn star_list(game: Game) -> Text {
 }
 
 fn hint_list(game: Game) -> Text {
-  if game.hints.is_empty() { return "" }
-  "   hints {game.hints.map(hint => cut_name(hint)).join(" ")}"
+  if game.visible_hints.is_empty() { return "" }
+  "   hints {game.visible_hints.map(hint => cut_name(hint)).join(" ")}"
 }

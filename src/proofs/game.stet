@@ -1,13 +1,14 @@
 // Rules that take several moves to state. The program never calls these.
 part of game
 
-// Once every hint has been shown, a player who starts from an uncut pancake can lay the hinted cuts
+// Once every hint is visible, a player who starts from an uncut pancake can lay the hinted cuts
 // in any order. None is refused, and they win.
 pub fn hints_win(take game: Game, order: [Cut]) -> Bool {
-  proved require game.cuts == [] and every cut in game.puzzle.hidden_cuts { game.hints.has(cut) }
+  proved require game.cuts == []
+    and every cut in game.puzzle.hidden_cuts { game.visible_hints.has(cut) }
   proved require order.all_distinct(cut => cut)
-  proved require every cut in order { game.hints.has(cut) }
-  proved require every cut in game.hints { order.has(cut) }
+  proved require every cut in order { game.visible_hints.has(cut) }
+  proved require every cut in game.visible_hints { order.has(cut) }
 
   claim succeeds and result
 
