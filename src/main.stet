@@ -2,7 +2,6 @@
 //
 // Plays Fair Cuts of Pancake on the terminal until the player quits.
 import cli
-import colors { ColorSupport }
 import file_changes
 import io
 import screen_io { ScreenIo }
@@ -15,6 +14,8 @@ import ./interface
 import ./kitchen { Level }
 import ./progress { Progress, SeedChoice }
 import ./save_file { SaveFile }
+import ./save_messages
+import ./terminal_colors
 
 // Apart from its lock, the game only writes a file that still holds what was just read from it.
 claim never uses files except [
@@ -23,7 +24,8 @@ claim never uses files except [
   file_changes.Snapshot.replace_if_unchanged,
 ]
 
-// These two claim that what was read is nobody else's progress.
+// Only opening and writing the save can replace a file. Each has a claim of its own, in
+// save_file.stet, that what it replaces is nobody else's progress.
 claim never uses file_changes.Snapshot.replace_if_unchanged except [SaveFile.open, SaveFile.write]
 
 // Cut a pancake so that every guest gets the toppings they ordered.
@@ -51,18 +53,6 @@ const fresh_seeds = 1_000_000
 // How long the program has to finish after a signal such as SIGTERM.
 const time_to_stop = 5s
 
-// Sixteen colors are too few to give each piece its own, and the library settles for those on some
-// terminals that have 256.
-fn color_support() -> ColorSupport {
-  detected = terminal.palette(:output)
-  name = Env.get("TERM") else return detected
-  has_256 = name is "xterm" | "putty" | "tmux"
-    or name.contains("256color")
-    or name.starts_with("konsole")
-    or settings.has("TMUX")
-  if detected is :ansi16 and has_256 { :ansi256 } else { detected }
-}
-
 data State { app: App, autosave: Autosave? }
 
 // Saving comes first, so the player never sees a change that's neither saved nor warned of.
@@ -74,7 +64,7 @@ fn save_and_show(edit state: State, has_color: Bool) {
 
 // Takes over the terminal, runs the view until it ends, and then puts the terminal back.
 fn run_on_screen(edit state: State) -> ui.Ending {
-  palette = color_support()
+  palette = terminal_colors.detect()
   has_color = palette is not :plain | :no_color
 
   // The game reads single keys, so Esc and a quick letter after it are two keys.
@@ -103,7 +93,7 @@ fn play(options: Options, save: SaveFile?) -> u8 {
   }
 
   if edit state.autosave is some(autosave) { autosave.finish(state.app) }
-  if state.autosave?.failure is some(failure) { warn_not_saved(failure) }
+  if state.autosave?.failure is some(failure) { save_messages.warn_not_saved(failure) }
 
   match ending {
     :quit => {
@@ -114,33 +104,17 @@ fn play(options: Options, save: SaveFile?) -> u8 {
   }
 }
 
-fn warn_not_saved(failure: io.Error) {
-  problem = if failure.reason is :changed {
-    "something else changed the save, so it was left alone"
-  } else {
-    "your latest changes are lost ({failure.unquoted()})"
-  }
-
-  io.print_error("pancake: Not saved: {problem}")
-}
-
-fn refuse_to_start(problem: Str) -> u8 {
-  io.print_error("pancake: {problem}")
-  io.print_error(
-    "Use --save FILE to keep your progress elsewhere, or --no-save to play without it."
-  )
-  1
-}
-
 fn main() -> u8 {
   options = cli.read<Options>("pancake") catch e { return cli.report(e) }
   if options.no_save { return play(options, none) }
 
   path = options.save?.path()
-    else (settings.path("HOME/.fair-cuts-of-pancake") catch e { return refuse_to_start("{e}") })
-    else return refuse_to_start("there's no home folder for the save, since HOME isn't set")
+    else (settings.path("HOME/.fair-cuts-of-pancake") catch e {
+      return save_messages.refuse_to_start("{e}")
+    })
+    else return save_messages.refuse_without_home()
   (save, _lock) = SaveFile.open(path) catch trouble {
-    return refuse_to_start(trouble.describe(path))
+    return save_messages.refuse_save(path, trouble)
   }
 
   play(options, save)

@@ -24,18 +24,6 @@ pub type Trouble =
   | not_created(io.Error)
   | not_locked(io.Error)
 
-pub fn Trouble.describe(self, path: Path) -> Text {
-  problem = match self {
-    :damaged => "is damaged"
-    :in_use => "is in use by another copy of the game"
-    :unreadable(error) => "can't be read ({error.unquoted()})"
-    :not_created(error) => "can't be created ({error.unquoted()})"
-    :not_locked(error) => "can't be locked ({error.unquoted()})"
-  }
-
-  "the save {path.display()} {problem}"
-}
-
 // A copy that has just been killed may take a moment to let go.
 const time_to_unlock = 500ms
 
