@@ -80,12 +80,11 @@ fn run_on_screen(edit state: State) -> ui.Ending {
   ending
 }
 
-fn play(options: Options, save: SaveFile?) -> u8 {
-  found = if save is some(file) { file.found.value } else { Progress.new() }
-  seed = found.choose_seed(options.seed_choice(), Random.below(fresh_seeds))
+fn play(options: Options, take loaded: Progress, save: SaveFile?) -> u8 {
+  seed = loaded.choose_seed(options.seed_choice(), Random.below(fresh_seeds))
   var state = State {
-    app: App.resume(seed, found.open(seed, options.level)),
-    autosave: save.map(file => Autosave.new(file)),
+    app: App.resume(seed, loaded.open(seed, options.level)),
+    autosave: if save is some(file) { Autosave.new(file, loaded) } else { none },
   }
 
   ending = run_on_screen(edit state) catch e {
@@ -106,16 +105,16 @@ fn play(options: Options, save: SaveFile?) -> u8 {
 
 fn main() -> u8 {
   options = cli.read<Options>("pancake") catch e { return cli.report(e) }
-  if options.no_save { return play(options, none) }
+  if options.no_save { return play(options, Progress.new(), none) }
 
   path = options.save?.path()
     else (settings.path("HOME/.fair-cuts-of-pancake") catch e {
       return save_messages.refuse_to_start("{e}")
     })
     else return save_messages.refuse_without_home()
-  (save, _lock) = SaveFile.open(path) catch trouble {
+  (save, loaded, _lock) = SaveFile.open(path) catch trouble {
     return save_messages.refuse_save(path, trouble)
   }
 
-  play(options, save)
+  play(options, loaded, save)
 }

@@ -3,18 +3,23 @@
 import file_changes { Snapshot }
 import file_details
 import io
-import ./progress { Progress, SeedProgress }
+import ./progress { Progress }
 
-// This is part of the state that's copied at each key, so whatever can be large is frozen.
+// This is part of the state that's copied at each key, so the bytes are frozen.
 pub type SaveFile {
   path: Path,
-  // What the save held when it was opened.
-  pub readonly found: Frozen<Progress>,
   // What this run last read from the save, or wrote to it.
-  known: Frozen<List<u8>>,
+  confirmed: Frozen<List<u8>>,
   // What a later write failed to save. It may be there all the same, if only its sync failed.
   unconfirmed: Frozen<List<u8>>? = none,
 }
+
+// What's in the file now.
+type Contents =
+  | blank                          // it's missing or empty
+  | confirmed                      // it's as this run left it
+  | unconfirmed(Frozen<List<u8>>)  // the write that failed got there after all
+  | changed                        // something else put it there
 
 // Why the game can't start with a save.
 pub type Trouble =
@@ -29,7 +34,7 @@ const time_to_unlock = 500ms
 
 // Starts a save if it's missing or empty, and otherwise leaves it untouched. Keep the lock for as
 // long as the save is used. The system releases it when the game ends, even by being killed.
-pub fn SaveFile.open(path: Path) -> (SaveFile, io.Lock) fails Trouble {
+pub fn SaveFile.open(path: Path) -> (SaveFile, Progress, io.Lock) fails Trouble {
   claim before file_changes.snapshot(_, _) { lock_beside returned _ }
   claim before Snapshot.replace_if_unchanged(current) { is_blank(current) }
   claim if fails Trouble.damaged or fails Trouble.in_use or fails Trouble.unreadable(_) {
@@ -54,12 +59,12 @@ pub fn SaveFile.open(path: Path) -> (SaveFile, io.Lock) fails Trouble {
   current = file_changes.snapshot(path) catch e { fail Trouble.unreadable(e) }
   if current.bytes is some(saved) and not saved.is_empty() {
     found = Progress.decode(saved) else fail Trouble.damaged
-    return (SaveFile { path, found: Frozen.of(found), known: Frozen.of(saved) }, lock)
+    return (SaveFile { path, confirmed: Frozen.of(saved) }, found, lock)
   }
 
   fresh = Progress.new().encode().into_bytes()
   current.replace_if_unchanged(path, fresh) catch e { fail Trouble.not_created(e) }
-  (SaveFile { path, found: Frozen.of(Progress.new()), known: Frozen.of(fresh) }, lock)
+  (SaveFile { path, confirmed: Frozen.of(fresh) }, Progress.new(), lock)
 }
 
 spec fn is_blank(current: Snapshot) -> Bool { current.bytes is none or current.bytes == some([]) }
@@ -76,38 +81,46 @@ fn SaveFile.read_again(self) -> Snapshot {
   file_changes.snapshot(@path)
 }
 
+// Decides whether the save is still this run's own.
+fn SaveFile.recognize(self, current: Snapshot) -> Contents {
+  saved = current.bytes else return :blank
+  if saved.is_empty() { return :blank }
+  if saved == @confirmed.value { return :confirmed }
+  if @unconfirmed is some(written) and saved == written.value { return :unconfirmed(written) }
+  :changed
+}
+
 // Returns false if the save has changed or gone since this run read or wrote it, or can't be read.
 pub fn SaveFile.is_intact(self) -> Bool {
   current = @read_again() catch _ { return false }
-  current.bytes == @known.value
+  @recognize(current) is :confirmed
 }
 
-// Replaces the save in one step, so a failure or a kill leaves it whole. A run plays just one seed,
-// so the others are as they were found. Fails with :changed if something else has changed it.
-pub fn SaveFile.write(edit self, seed: Int, latest: SeedProgress) {
+// Replaces the save in one step, so a failure or a kill leaves it whole. Fails with :changed if
+// something else has changed it.
+pub fn SaveFile.write(edit self, progress: Progress) {
   claim before Snapshot.replace_if_unchanged(current) {
     is_blank(current) or (old self).is_own(current)
   }
 
-  var progress = copy @found.value
-  progress.record(seed, latest)
   updated = Frozen.of(progress.encode().into_bytes())
 
   // A signal mustn't cancel the last change.
   as_cleanup(() => {
     current = @read_again()
-    if current.bytes is some(saved) and not saved.is_empty() {
-      if @unconfirmed is some(written) and saved == written.value { @known = written }
-      if saved != @known.value { fail io.error(@path, :changed) }
+    match @recognize(current) {
+      :blank | :confirmed => {}
+      :unconfirmed(written) => @confirmed = written
+      :changed => fail io.error(@path, :changed)
     }
 
     @unconfirmed = updated
     current.replace_if_unchanged(@path, updated.value)
-    (@known, @unconfirmed) = (updated, none)
+    (@confirmed, @unconfirmed) = (updated, none)
   })
 }
 
 spec fn SaveFile.is_own(self, current: Snapshot) -> Bool {
-  current.bytes == @known.value
+  current.bytes == @confirmed.value
     or (@unconfirmed is some(written) and current.bytes == written.value)
 }

@@ -1,32 +1,29 @@
 import system { FakeDisk }
+import ./progress { SeedProgress }
 
 with Fs, Disk, FileInfo, FileControl = FakeDisk.new()
 
-fn at_level(level: Int) -> SeedProgress { SeedProgress { level, attempts: Map() } }
+fn at_level(level: Int) -> Progress {
+  Progress { last_seed: 8, seeds: Map.of_pairs([(8, SeedProgress { level, attempts: Map() })]) }
+}
 
 fn open_unlocked() -> SaveFile { SaveFile.open("save").0 }
 
+fn load() -> Progress { SaveFile.open("save").1 }
+
 // Opens the save, writes to it, and lets go of it.
-fn visit(seed: Int, level: Int) {
+fn make_save() {
   var save = open_unlocked()
-  save.write(seed, at_level(level))
+  save.write(at_level(3))
 }
 
 test "a missing or empty save has no progress" {
   if each(true, false) { Fs.files["save"] = [] }
-  expect open_unlocked().found.value == Progress.new()
-}
-
-test "a write keeps the other seeds" {
-  visit(8, 3)
-  visit(9, 1)
-  visit(9, 2)
-  found = open_unlocked().found
-  expect found.last_seed == 9 and found.seeds == Map.of_pairs([(8, at_level(3)), (9, at_level(2))])
+  expect load() == Progress.new()
 }
 
 test "a damaged save is left as it was" {
-  visit(8, 3)
+  make_save()
   good = io.read("save")
   damaged = if each(true, false) { copy "hello".bytes } else { copy good[..good.size / 2] }
   Fs.files["save"] = damaged
@@ -35,7 +32,7 @@ test "a damaged save is left as it was" {
 }
 
 test "a save that can't be read isn't taken for a missing one" {
-  visit(8, 3)
+  make_save()
   good = io.read("save")
   Fs.read.answer_next(:failed(each(:denied, :other)))
   expect SaveFile.open("save") fails :unreadable(_)
@@ -57,7 +54,7 @@ test "a save can't be created in a missing folder, or on a full disk" {
 }
 
 test "a save that can't be locked isn't used" {
-  visit(8, 3)
+  make_save()
   Fs.denied = ["save.lock"]
   expect SaveFile.open("save") fails :not_locked(_)
 }
@@ -65,23 +62,23 @@ test "a save that can't be locked isn't used" {
 test "a save is in use by any of its names, even after a write, until it's let go" {
   file_details.make_symlink("save", "link")
   file_details.make_symlink("link", "link-to-link")
-  var (first, lock) = SaveFile.open("link")
-  first.write(8, at_level(3))
+  var (first, _, lock) = SaveFile.open("link")
+  first.write(at_level(3))
   expect SaveFile.open("save") fails :in_use
   expect SaveFile.open("./link") fails :in_use
   expect SaveFile.open("link-to-link") fails :in_use
   expect SaveFile.open("other") succeeds
 
   _ = take lock
-  expect open_unlocked().found.last_seed == 8
+  expect load().last_seed == 8
 }
 
 test "a write that fails leaves the earlier save whole" {
-  visit(8, 3)
+  make_save()
   var save = open_unlocked()
   good = io.read("save")
   Fs.free_bytes = each(0, 10)
-  expect save.write(8, at_level(4)) fails io.Error { reason: :full, .. }
+  expect save.write(at_level(4)) fails io.Error { reason: :full, .. }
   expect io.read("save") == good
 }
 
@@ -89,19 +86,19 @@ test "a write that fails at any step isn't later taken for something else's chan
   var save = open_unlocked()
   for level in [2, 3] {
     Fs.failing_changes = [each(0..8)]
-    save.write(8, at_level(level)) catch _ {}
+    save.write(at_level(level)) catch _ {}
   }
 
   Fs.failing_changes = []
-  save.write(8, at_level(4))
-  expect Progress.decode(io.read("save"))?.seeds == Map.of_pairs([(8, at_level(4))])
+  save.write(at_level(4))
+  expect Progress.decode(io.read("save")) == at_level(4)
 }
 
 test "a save that can't be read during play isn't written over" {
   var save = open_unlocked()
   io.save("save", "hello")
   Fs.read.answer_next(:failed(each(:denied, :other)))
-  expect save.write(8, at_level(2)) fails _
+  expect save.write(at_level(2)) fails _
   expect io.read_text("save") == "hello"
 }
 
@@ -115,5 +112,5 @@ test "a folder or a device that takes the save's place counts as a change" {
   }
 
   expect not save.is_intact()
-  expect save.write(8, at_level(2)) fails io.Error { reason: :changed, .. }
+  expect save.write(at_level(2)) fails io.Error { reason: :changed, .. }
 }
