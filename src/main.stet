@@ -84,7 +84,7 @@ fn play(options: Options, take loaded: Progress, save: SaveFile?) -> u8 {
   seed = loaded.choose_seed(options.seed_choice(), Random.below(fresh_seeds))
   var state = State {
     app: App.resume(seed, loaded.open(seed, options.level)),
-    autosave: if save is some(file) { Autosave.new(file, loaded) } else { none },
+    autosave: if save is some(file) { Autosave.new(file, loaded, seed) } else { none },
   }
 
   ending = run_on_screen(edit state) catch e {

@@ -32,11 +32,6 @@ pub fn Progress.record(edit self, seed: Int, take latest: SeedProgress) {
   @seeds[seed] = latest
 }
 
-// Returns whether recording this would change nothing.
-pub fn Progress.has_recorded(self, seed: Int, latest: SeedProgress) -> Bool {
-  @last_seed == seed and @seeds.get(seed) == latest
-}
-
 pub type SeedChoice = last | unused | numbered(Int)
 
 // If there's no seed to go back to, this takes the first unused one from `random_seed` on.

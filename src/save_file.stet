@@ -98,12 +98,13 @@ pub fn SaveFile.is_intact(self) -> Bool {
 
 // Replaces the save in one step, so a failure or a kill leaves it whole. Fails with :changed if
 // something else has changed it.
-pub fn SaveFile.write(edit self, progress: Progress) {
+pub fn SaveFile.write(edit self, take progress: Progress) {
   claim before Snapshot.replace_if_unchanged(current) {
     is_blank(current) or (old self).is_own(current)
   }
 
   updated = Frozen.of(progress.encode().into_bytes())
+  _ = take progress  // On a huge save, freeing this now makes the reads below faster.
 
   // A signal mustn't cancel the last change.
   as_cleanup(() => {
