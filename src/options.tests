@@ -20,3 +20,10 @@ test "options that clash are refused, and make no save" with scenarios {
     expect main_host().edit_disk(disk => disk.files.is_empty())
   })
 }
+
+test "a level that doesn't exist is refused" with scenarios {
+  at_home(() => {
+    result = run_command("--level {each("0", "-1", "two", "99999999999999999999")}")
+    expect result.exit_code == 2 and result.stderr.contains("--level")
+  })
+}
