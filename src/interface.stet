@@ -4,7 +4,8 @@ import ./app { App }
 import ./keys
 import ./view { Layout }
 
-// The library calls this several times for each key, and the app changes in just one of those.
+// The library calls this several times for each key. The app changes in just one of those, and a
+// later one is painted, so the caller can save in between.
 pub fn update(edit app: App, is_unsaved: Bool, has_color: Bool) {
   ui.with_size((columns, rows) => {
     layout = Layout.within(columns, rows)

@@ -1,4 +1,4 @@
-// Going from level to level, by the brackets or by the list.
+// The list of levels, and going from level to level by it or by the brackets.
 import ./knife { Knife }
 import ./screens { large_screen, level_rows, small_screen, top_line }
 import ./sessions {

@@ -46,7 +46,7 @@ pub fn type_keys(edit app: App, keys: Str, size: (Int, Int) = small_screen) -> T
   frame_after(edit app, keys, size).text()
 }
 
-// The rest type on a new sample puzzle.
+// This and the helpers below it type on a new sample puzzle.
 pub fn screen_after(keys: Str) -> Text {
   var app = sample_app()
   type_keys(edit app, keys)
